@@ -1,31 +1,20 @@
-type Serial = Int where 1 <= it <= 4
-type Serials = List<Serial> where 1 <= it.size <= 3
-
-fn version_of(serial: Size) -> Version {
-  Version { piece: PieceId { forge: 0, serial }, number: 1 }
-}
-
-fn gift(serials: [Size], to: PlayerId) -> Action {
-  Action {
-    season: 1,
-    player: 0,
-    move: :give(to),
-    inputs: serials.map(serial => version_of(serial)),
-  }
-}
+import ./samples { ann, bo, cy, give, piece }
 
 test "an action that loses one of its pieces takes none of the others" {
   var set = ActionSet.new()
-  expect set.add(gift([2], 1))
-  expect not set.add(gift([1, 2, 3], 1))
-  expect set.holder(version_of(1)) is none and set.holder(version_of(3)) is none
-  expect set.list() == [gift([2], 1)]
+  expect set.add(give(ann, [piece(ann, 2)], bo))
+  expect not set.add(give(ann, [piece(ann, 1), piece(ann, 2), piece(ann, 3)], bo))
+  expect set.holder(piece(ann, 1)) is none and set.holder(piece(ann, 3)) is none
+  expect set.list() == [give(ann, [piece(ann, 2)], bo)]
 }
+
+type Serial = Int where 1 <= it <= 4
+type Serials = List<Serial> where 1 <= it.size <= 3
 
 test "a set agrees with a plain list" (gifts: List<(Serials, Bool)>) {
   var set = ActionSet.new(), model = List<Action>()
   for (serials, is_for_bo) in gifts {
-    action = gift(serials.map(serial => Size(serial)), if is_for_bo { 1 } else { 2 })
+    action = give(ann, serials.map(serial => piece(ann, serial)), if is_for_bo { bo } else { cy })
     is_free = model.all(other => not other.inputs.any(input => action.inputs.has(input)))
     if is_free { model.push(action) }
     expect set.add(action) == model.has(action)
