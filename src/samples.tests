@@ -1,5 +1,8 @@
-// Short ways for tests to write versions and actions.
+// Short ways for tests to write versions, actions and certificates.
 import ./actions { Action, Inputs, PieceId, PlayerId, Version }
+import ./checkpoints { Checkpoint, Vote }
+import ./committee { Committee }
+import ./signatures { Certificate, Roll, issue_key }
 
 pub const ann: PlayerId = 0
 pub const bo: PlayerId = 1
@@ -22,4 +25,15 @@ pub fn combine(player: PlayerId, take inputs: Inputs, season: Size = 1) -> Actio
 
 pub fn give(player: PlayerId, take inputs: Inputs, to: PlayerId, season: Size = 1) -> Action {
   Action { season, player, move: :give(to), inputs }
+}
+
+// The statement, signed by all of a committee of this size.
+pub fn certified<T: Equal + Copy + Owned>(statement: T, signer_count: Size = 6) -> Certificate<T> {
+  var roll = Roll.new<T>()
+  for member in 0..signer_count { roll.put(issue_key(:validator(member)).sign(statement)) }
+  roll.certify(Committee.new(signer_count), statement) else panic("everyone signed")
+}
+
+pub fn keeping(take kept: List<Action>, season: Size = 1) -> Vote {
+  Vote { season, round: 1, checkpoint: Checkpoint { kept } }
 }

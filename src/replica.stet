@@ -1,0 +1,128 @@
+// One node's copy of the ledger, which follows certificates and checkpoints. Validators and players
+// each keep one.
+import ./actions { Action, Version }
+import ./checkpoints { Checkpoint, Vote }
+import ./committee { Committee }
+import ./ledger { Ledger, outputs }
+import ./messages { Message, Outbox, Tick, resend_interval }
+import ./signatures { Certificate, Node }
+
+pub type Replica {
+  pub readonly committee: Committee,
+  pub readonly ledger: Ledger,
+  pub readonly decisions: List<Certificate<Vote>> = [],  // one for each season that has ended
+  // This season's certificates, by the versions that they made, for nodes that missed them.
+  origins: Map<Version, Certificate<Action>> = Map(),
+  // Certificates that arrived before the ones that make their inputs.
+  waiting: List<Certificate<Action>> = [],
+}
+
+pub fn Replica.new(take committee: Committee, player_count: Size) -> Replica {
+  Replica { committee, ledger: Ledger.new(player_count) }
+}
+
+// Seasons are numbered from 1.
+pub fn Replica.season(self) -> Size { @decisions.size + 1 }
+
+// Handles the messages that every node treats alike, and ignores the rest.
+pub fn Replica.receive(edit self, from: Node, message: Message, edit outbox: Outbox) {
+  match message {
+    :final(certificate) => {
+      @add_final(certificate)
+      @ask_for_missing(from, edit outbox)
+    }
+    :decision(certificate) => @add_decision(certificate)
+    :want_origin(version) => if @origins.get(version) is some(certificate) {
+      outbox.send(from, :final(certificate))
+    }
+    :want_decision(season) => if @decisions.get(season - 1) is some(decision) {
+      outbox.send(from, :decision(decision))
+    }
+    :request(_) | :endorsement(_) | :report(_) | :proposal(_) | :vote(_) => {}
+  }
+}
+
+// Asks each validator in turn for whatever this node may have missed.
+pub fn Replica.tick(self, now: Tick, edit outbox: Outbox) {
+  if now % resend_interval != 0 { return }
+
+  peer: Node = :validator(now / resend_interval % @committee.members.size)
+  outbox.send(peer, :want_decision(@season()))
+  @ask_for_missing(peer, edit outbox)
+}
+
+fn Replica.ask_for_missing(self, peer: Node, edit outbox: Outbox) {
+  on_hand = @waiting.flat_map(certificate => outputs(certificate.statement.value))
+  for certificate in @waiting {
+    if @ledger.refusal(certificate.statement.value) is some(:unknown(input))
+        and not on_hand.has(input) {
+      outbox.send(peer, :want_origin(input))
+    }
+  }
+}
+
+// Applies a final action as soon as its inputs are known. One from another season is ignored, since
+// that season's checkpoint has it.
+pub fn Replica.add_final(edit self, certificate: Certificate<Action>) {
+  action = certificate.statement.value
+  if action.season != @season() or not certificate.is_valid(@committee) { return }
+  if @ledger.applied.has(action) or @waiting.any(other => other.statement.value == action) {
+    return
+  }
+
+  @waiting.push(certificate)
+  while @waiting.find_where(other => is_ready(@ledger, other.statement.value)) is some(at) {
+    ready = @waiting.remove(at)
+    apply_final(edit @ledger, ready.statement.value)
+    for output in outputs(ready.statement.value) { @origins[output] = ready }
+  }
+}
+
+// Ends the season, if this is its decision.
+pub fn Replica.add_decision(edit self, certificate: Certificate<Vote>) {
+  // A season only ends by a quorum's votes, and then all that its checkpoint keeps is applied.
+  claim (@season() != (old self).season())
+    == (certificate.statement.season == (old self).season() and certificate.is_valid(@committee))
+  claim if @season() != (old self).season() {
+    every action in certificate.statement.checkpoint.kept { @ledger.applied.has(action) }
+  }
+
+  if certificate.statement.season != @season() or not certificate.is_valid(@committee) { return }
+
+  apply_checkpoint(edit @ledger, certificate.statement.checkpoint)
+  @decisions.push(certificate)
+  @origins.clear()
+  @waiting.clear()
+}
+
+// A checkpoint lists its actions in no useful order, so each pass applies those that are ready.
+pub fn apply_checkpoint(edit ledger: Ledger, checkpoint: Checkpoint) {
+  claim every action in checkpoint.kept { ledger.applied.has(action) }
+  claim every action: Action {
+    ledger.applied.has(action) == ((old ledger).applied.has(action) or checkpoint.kept.has(action))
+  }
+
+  while not checkpoint.kept.all(action => ledger.applied.has(action)) {
+    var made_progress = false
+    for action in checkpoint.kept {
+      if not ledger.applied.has(action) and is_ready(ledger, action) {
+        apply_final(edit ledger, action)
+        made_progress = true
+      }
+    }
+
+    if not made_progress {
+      panic("a checkpoint keeps the actions that made its actions' inputs")
+    }
+  }
+}
+
+fn is_ready(ledger: Ledger, action: Action) -> Bool {
+  ledger.refusal(action) is not some(:unknown(_))
+}
+
+fn apply_final(edit ledger: Ledger, action: Action) {
+  ledger.apply(action) catch _ {
+    panic("with few enough liars, a final action is legal and has no rival")
+  }
+}
