@@ -1,0 +1,162 @@
+// An honest validator. `Pledges` says what it may sign, and this module says when it does.
+import ./actions { Action }
+import ./checkpoints { Proposal, Report, Vote, leader }
+import ./committee { Committee }
+import ./messages { Message, Outbox, Tick, resend_interval }
+import ./pledges { Pledges }
+import ./replica { Replica }
+import ./signatures { Node, Roll, Signed, SigningKey }
+
+// How long a season stays open, on each validator's own clock.
+pub const season_length = 200
+
+// How long a leader waits for more than a quorum of reports. With more, a checkpoint can rule out
+// more of the actions that fell short, and free their pieces.
+const leader_patience = 15
+
+// Round n times out after n times this, so that rounds end up long enough for any network.
+const round_timeout = 50
+
+// What a validator keeps during one round of agreement.
+type Round {
+  statements: List<Message> = [],  // its own report, proposal and vote, which it repeats
+  has_proposed: Bool = false,
+  // When a quorum had reached this round. Timing from there keeps a validator from running ahead.
+  quorum_since: Tick? = none,
+}
+
+pub type Validator {
+  key: SigningKey,
+  pub readonly replica: Replica,
+  pub readonly pledges: Pledges,
+  opened_at: Tick = 0,
+  reports: Roll<Report> = Roll.new(),  // each validator's latest in this season
+  votes: Roll<Vote> = Roll.new(),      // likewise
+  round: Round = Round {},
+}
+
+pub fn Validator.new(key: SigningKey, committee: Committee, player_count: Size) -> Validator {
+  Validator {
+    key,
+    replica: Replica.new(committee, player_count),
+    pledges: Pledges.new(key, committee, 1),
+  }
+}
+
+fn Validator.committee(self) -> read Committee { @replica.committee }
+
+pub fn Validator.receive(edit self, from: Node, message: Message, now: Tick, edit outbox: Outbox) {
+  match message {
+    :request(request) => @on_request(from, request, edit outbox)
+    :report(report) => @on_report(report, edit outbox)
+    :proposal(proposal) => @on_proposal(proposal, edit outbox)
+    :vote(vote) => @on_vote(vote)
+    :endorsement(_) => {}
+    :final(_) | :decision(_) | :want_origin(_) | :want_decision(_) =>
+      @replica.receive(from, message, edit outbox)
+  }
+
+  if @replica.season() != @pledges.season { @open_next_season(now, edit outbox) }
+}
+
+pub fn Validator.tick(edit self, now: Tick, edit outbox: Outbox) {
+  @replica.tick(now, edit outbox)
+  if @pledges.is_open() {
+    if now >= @opened_at + season_length { @enter_round(1, edit outbox) }
+    return
+  }
+
+  if now % resend_interval == 0 {
+    for statement in @round.statements { outbox.broadcast(@committee(), statement) }
+  }
+
+  if @round.quorum_since is none and @count_at_round(@pledges.round) >= @committee().quorum() {
+    @round.quorum_since = now
+  }
+
+  waited = now - (@round.quorum_since else return)
+  if waited >= round_timeout * @pledges.round {
+    @enter_round(@pledges.round + 1, edit outbox)
+  } else if waited >= leader_patience
+      or @count_at_round(@pledges.round) == @committee().members.size {
+    @propose_if_leader(edit outbox)
+  }
+}
+
+fn Validator.on_request(edit self, from: Node, request: Signed<Action>, edit outbox: Outbox) {
+  if @pledges.endorse(request, @replica.ledger) is some(endorsement) {
+    outbox.send(from, :endorsement(endorsement))
+  } else if @replica.ledger.refusal(request.statement.value) is some(:unknown(input)) {
+    // An honest player has the certificate that's missing here, and will ask again.
+    outbox.send(from, :want_origin(input))
+  }
+}
+
+fn Validator.on_report(edit self, report: Signed<Report>, edit outbox: Outbox) {
+  :validator(sender) = report.signer else return
+  if report.statement.season != @pledges.season { return }
+  if @reports.get(sender) is some(known) and known.round >= report.statement.round { return }
+  @reports.put(report)
+
+  // Follow the others once there are too many for them all to be liars.
+  rounds = @committee().members.filter_map(member => @reports.get(member)?.round)
+  joinable = rounds.filter(round => @count_at_round(round) > @committee().max_liars())
+  if joinable.max() is some(round) and round > @pledges.round { @enter_round(round, edit outbox) }
+}
+
+// How many validators have reported this round or a later one.
+fn Validator.count_at_round(self, round: Size) -> Size {
+  @committee().members
+    .count(member => @reports.get(member) is some(report) and report.round >= round)
+}
+
+fn Validator.enter_round(edit self, round: Size, edit outbox: Outbox) {
+  @round = Round {}
+  @announce(:report(@pledges.enter_round(round)), edit outbox)
+}
+
+fn Validator.propose_if_leader(edit self, edit outbox: Outbox) {
+  if @round.has_proposed or @key.owner != @current_leader() { return }
+
+  proposal = Proposal { season: @pledges.season, round: @pledges.round, reports: @reports }
+  if not proposal.has_quorum(@committee()) { return }
+  @round.has_proposed = true
+  @announce(:proposal(@key.sign(proposal)), edit outbox)
+}
+
+fn Validator.current_leader(self) -> Node {
+  :validator(leader(@committee(), @pledges.season, @pledges.round))
+}
+
+fn Validator.on_proposal(edit self, proposal: Signed<Proposal>, edit outbox: Outbox) {
+  if proposal.signer != @current_leader() { return }
+  if @pledges.vote(proposal.statement.value) is some(vote) { @announce(:vote(vote), edit outbox) }
+}
+
+fn Validator.on_vote(edit self, vote: Signed<Vote>) {
+  :validator(sender) = vote.signer else return
+  if vote.statement.season != @pledges.season { return }
+  if @votes.get(sender) is some(known) and known.round >= vote.statement.round { return }
+  @votes.put(vote)
+
+  if @votes.certify(@committee(), vote.statement.value) is some(decision) {
+    @replica.add_decision(decision)
+  }
+}
+
+fn Validator.announce(edit self, take statement: Message, edit outbox: Outbox) {
+  outbox.broadcast(@committee(), statement)
+  @round.statements.push(statement)
+}
+
+// Fresh pledges forget the old season's endorsements, and that's what frees a frozen piece.
+fn Validator.open_next_season(edit self, now: Tick, edit outbox: Outbox) {
+  decision = @replica.decisions.last() else panic("a season has just ended")
+  outbox.broadcast(@committee(), :decision(decision))
+
+  @pledges = Pledges.new(@key, @committee(), @replica.season())
+  @opened_at = now
+  @reports = Roll.new()
+  @votes = Roll.new()
+  @round = Round {}
+}

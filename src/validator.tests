@@ -1,0 +1,143 @@
+import ./actions { ActionSet }
+import ./messages { Envelope }
+import ./samples { ann, bo, certified, craft, cy, forge, give }
+import ./signatures { issue_key }
+
+// Six validators on a network that takes one tick, and loses only what a test says.
+type Bench { validators: List<Validator>, in_flight: List<Envelope> = [], now: Tick = 0 }
+
+const everyone: List<Size> = [0, 1, 2, 3, 4, 5]
+
+fn Bench.new() -> Bench {
+  Bench {
+    validators: everyone.map(
+      member => Validator.new(issue_key(:validator(member)), Committee.new(6), 3)
+    ),
+  }
+}
+
+// Hands one validator a message from Ann, and returns what it sends.
+fn Bench.tell(edit self, member: Size, message: Message) -> List<Message> {
+  var outbox = Outbox.new(:validator(member))
+  @validators[member].receive(:player(ann), message, @now, edit outbox)
+  outbox.envelopes.map(envelope => envelope.message)
+}
+
+// Returns how many of these validators endorse the action.
+fn Bench.ask(edit self, members: [Size], action: Action) -> Size {
+  request: Message = :request(issue_key(:player(action.player)).sign(action))
+  members.count(member => @tell(member, request) is [:endorsement(_)])
+}
+
+fn Bench.run(edit self, ticks: Size, is_lost: fn(Envelope) -> Bool) {
+  for _ in 0..ticks {
+    @now += 1
+    arrived = replace(edit @in_flight, []).filter(envelope => not is_lost(envelope))
+    for member in everyone {
+      var outbox = Outbox.new(:validator(member))
+      for envelope in arrived.filter(each => each.to == :validator(member)) {
+        @validators[member].receive(envelope.from, envelope.message, @now, edit outbox)
+      }
+
+      @validators[member].tick(@now, edit outbox)
+      @in_flight.extend(outbox.envelopes)
+    }
+  }
+}
+
+// The first season's decision, which these validators must all have.
+fn Bench.decision(self, members: [Size]) -> Vote {
+  votes = members.map(member => copy @validators[member].replica.decisions[0].statement.value)
+  expect votes.all(vote => vote.checkpoint == votes[0].checkpoint)
+  votes[0]
+}
+
+fn is_cut_off(envelope: Envelope, member: Size) -> Bool {
+  envelope.from == :validator(member) or envelope.to == :validator(member)
+}
+
+const to_bo = give(ann, [forge(ann)], bo)
+const to_cy = give(ann, [forge(ann)], cy)
+
+test "a piece that's frozen by an even split can be used in the next season" {
+  var bench = Bench.new()
+  expect bench.ask([0, 1, 2], to_bo) == 3
+  expect bench.ask(everyone, to_cy) == 3
+  expect bench.ask(everyone, craft(ann)) == 0
+
+  bench.run(season_length + 10, _ => false)
+  expect bench.decision(everyone).checkpoint.kept == []
+  expect bench.ask(everyone, to_bo) == 0
+  expect bench.ask(everyone, craft(ann, season: 2)) == 6
+}
+
+test "a final action that nobody published is kept, whoever is cut off" {
+  var bench = Bench.new()
+  expect bench.ask([5], to_cy) == 1
+  expect bench.ask(everyone, to_bo) == 5
+
+  absent = each(0..6)
+  present = everyone.filter(member => member != absent)
+  bench.run(season_length + 100, envelope => is_cut_off(envelope, absent))
+  expect bench.decision(present).checkpoint.kept == [to_bo]
+  expect bench.decision(present).round == if absent == 2 { 2 } else { 1 }
+
+  bench.run(20, _ => false)
+  expect bench.decision(everyone).checkpoint.kept == [to_bo]
+  expect bench.ask(everyone, craft(ann, season: 2)) == 0
+}
+
+test "a decision that only one validator saw is repeated by the next leader" {
+  var bench = Bench.new()
+  expect bench.ask([0, 1, 2], to_bo) == 3
+
+  // With all six reports the gift is ruled out, but only validator 5 hears the votes.
+  bench.run(season_length + 10, envelope => {
+    envelope.message is :decision(_)
+      or (envelope.message is :vote(_) and envelope.to != :validator(5))
+  })
+
+  expect bench.validators.map(validator => validator.replica.season()) == [1, 1, 1, 1, 1, 2]
+
+  // Without its report, a fresh checkpoint would keep the gift.
+  bench.run(100, envelope => {
+    is_cut_off(envelope, 5) or (envelope.message is :vote(vote) and vote.statement.round == 1)
+  })
+
+  expect bench.decision(everyone).round == 2
+  expect bench.decision(everyone).checkpoint.kept == []
+}
+
+test "a validator that missed a certificate asks the player for it" {
+  var bench = Bench.new()
+  request: Message = :request(issue_key(:player(ann)).sign(craft(ann, 2)))
+  expect bench.tell(0, request) is [:want_origin(missing)] and missing == forge(ann, 2)
+  _ = bench.tell(0, :final(certified(craft(ann))))
+  expect bench.tell(0, request) is [:endorsement(_)]
+}
+
+fn report_by(member: Size, round: Size) -> Signed<Report> {
+  issue_key(:validator(member))
+    .sign(Report { season: 1, round, endorsed: ActionSet.new(), last_vote: none })
+}
+
+test "one validator can't close the season early, but two can" {
+  var bench = Bench.new()
+  _ = bench.tell(0, :report(report_by(1, 1000)))
+  _ = bench.tell(0, :report(report_by(6, 1000)))
+  expect bench.validators[0].pledges.is_open()
+  _ = bench.tell(0, :report(report_by(2, 3)))
+  expect bench.validators[0].pledges.round == 3
+}
+
+test "only the round's leader gets a vote" {
+  var bench = Bench.new(), reports = Roll.new<Report>()
+  for member in everyone {
+    reports.put(report_by(member, 1))
+    _ = bench.tell(0, :report(report_by(member, 1)))
+  }
+
+  proposal = Proposal { season: 1, round: 1, reports }
+  expect bench.tell(0, :proposal(issue_key(:validator(1)).sign(proposal))).is_empty()
+  expect bench.tell(0, :proposal(issue_key(:validator(2)).sign(proposal))) is [:vote(_), ..]
+}
