@@ -1,0 +1,92 @@
+// Runs validators and players on a simulated network. The same settings always give the same run.
+import random
+import ./client { Client }
+import ./committee { Committee }
+import ./messages { Envelope, Outbox, Tick }
+import ./network { LossPercent, Network }
+import ./player { Player }
+import ./signatures { Node, issue_key }
+import ./validator { Validator }
+
+pub type SeasonCount = Size where it >= 1
+pub type PlayerCount = Size where it >= 2
+pub type ValidatorCount = Size where it >= 6
+
+pub data Settings {
+  seed: Int = 1,
+  seasons: SeasonCount = 3,
+  players: PlayerCount = 4,
+  validators: ValidatorCount = 6,
+  loss: LossPercent = 10,
+}
+
+pub type Campaign {
+  pub readonly settings: Settings,
+  pub readonly committee: Committee,
+  pub readonly validators: List<Validator>,
+  pub readonly network: Network,
+  pub readonly now: Tick = 0,
+  players: List<Player>,
+}
+
+// Plays until every validator has closed the last season.
+pub fn play(settings: Settings) -> Campaign {
+  var campaign = Campaign.new(settings)
+  while not campaign.is_over() { campaign.step() }
+  campaign
+}
+
+fn Campaign.new(settings: Settings) -> Campaign {
+  var seeds = random.new(settings.seed)
+  committee = Committee.new(settings.validators)
+  network = Network.new(random.new(seeds.next()), settings.loss)
+  validators = committee.members.map(member => {
+    Validator.new(issue_key(:validator(member)), committee, settings.players)
+  })
+
+  players = List.filled_by(settings.players, player => {
+    client = Client.new(issue_key(:player(player)), committee, settings.players)
+    Player.new(client, settings.players, random.new(seeds.next()))
+  })
+
+  Campaign { settings, committee, validators, network, players }
+}
+
+fn Campaign.is_over(self) -> Bool {
+  @validators.all(validator => validator.replica.season() > @settings.seasons)
+}
+
+fn Campaign.step(edit self) {
+  @now += 1
+  for envelope in @network.arrivals(@now) { @deliver(envelope) }
+  for member in 0..@settings.validators { @wake(:validator(member)) }
+  for player in 0..@settings.players { @wake(:player(player)) }
+}
+
+fn Campaign.deliver(edit self, envelope: Envelope) {
+  Envelope { from, to, message } = envelope
+  var outbox = Outbox.new(to)
+  match to {
+    :validator(member) => @validators[member].receive(from, message, @now, edit outbox)
+    :player(player) => @players[player].client.receive(from, message, edit outbox)
+  }
+
+  @post(outbox)
+}
+
+fn Campaign.wake(edit self, node: Node) {
+  var outbox = Outbox.new(node)
+  match node {
+    :validator(member) => @validators[member].tick(@now, edit outbox)
+    :player(player) => {
+      is_playing = @players[player].client.replica.season() <= @settings.seasons
+      if is_playing { @players[player].tick(@now, edit outbox) }
+    }
+  }
+
+  @post(outbox)
+}
+
+fn Campaign.post(edit self, outbox: Outbox) {
+  for envelope in outbox.envelopes { @network.send(envelope, @now) }
+}
