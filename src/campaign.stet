@@ -1,5 +1,6 @@
 // Runs validators and players on a simulated network. The same settings always give the same run.
 import random
+import ./audit { Ending, Evidence }
 import ./client { Client }
 import ./committee { Committee }
 import ./messages { Envelope, Outbox, Tick }
@@ -7,6 +8,7 @@ import ./network { LossPercent, Network }
 import ./player { Player }
 import ./signatures { Node, issue_key }
 import ./validator { Validator }
+import ./wiretap { Wiretap }
 
 pub type SeasonCount = Size where it >= 1
 pub type PlayerCount = Size where it >= 2
@@ -25,6 +27,7 @@ pub type Campaign {
   pub readonly committee: Committee,
   pub readonly validators: List<Validator>,
   pub readonly network: Network,
+  pub readonly wiretap: Wiretap,
   pub readonly now: Tick = 0,
   players: List<Player>,
 }
@@ -49,7 +52,14 @@ fn Campaign.new(settings: Settings) -> Campaign {
     Player.new(client, settings.players, random.new(seeds.next()))
   })
 
-  Campaign { settings, committee, validators, network, players }
+  Campaign {
+    settings,
+    committee,
+    validators,
+    network,
+    wiretap: Wiretap.new(committee.quorum()),
+    players,
+  }
 }
 
 fn Campaign.is_over(self) -> Bool {
@@ -88,5 +98,23 @@ fn Campaign.wake(edit self, node: Node) {
 }
 
 fn Campaign.post(edit self, outbox: Outbox) {
-  for envelope in outbox.envelopes { @network.send(envelope, @now) }
+  for envelope in outbox.envelopes {
+    @wiretap.observe(envelope.message, @now)
+    @network.send(envelope, @now)
+  }
+}
+
+pub fn Campaign.evidence(self) -> Evidence {
+  // While the slowest validator catches up, the others may close more seasons, which are empty.
+  endings = @validators.map(validator => Ending {
+    checkpoints: validator.replica.decisions[..@settings.seasons].map(
+      decision => copy decision.statement.checkpoint
+    ),
+    owners: Map.of(
+      validator.replica.ledger.pieces.entry_list(),
+      entry => (entry.key, entry.value.owner),
+    ),
+  })
+
+  Evidence { player_count: @settings.players, sightings: @wiretap.sightings, endings }
 }
