@@ -22,10 +22,11 @@ pub fn violations(evidence: Evidence) -> List<Violation> {
   checkpoints = evidence.endings[0].checkpoints
   kept = checkpoints.flat_map(checkpoint => copy checkpoint.kept)
   endorsed = evidence.sightings.filter((_, sighting) => sighting.final_at is not none).keys()
+  final = Set.of(kept + endorsed).keys()
   owners = owners_ever(evidence.player_count, kept)
 
   Violation.all.filter(violation => match violation {
-    :double_spend => has_double_spend(Set.of(kept + endorsed).keys())
+    :double_spend => has_double_spend(final)
     :wrong_pieces => {
       consumed = Set.of(kept.flat_map(action => copy action.inputs))
       left = owners.filter((version, _) => not consumed.has(version))

@@ -1,26 +1,37 @@
 // Runs validators and players on a simulated network. The same settings always give the same run.
+import cli
 import random
 import ./audit { Ending, Evidence }
+import ./checkpoints { Vote }
 import ./client { Client }
 import ./committee { Committee }
+import ./ledger { Ledger }
 import ./messages { Envelope, Outbox, Tick }
 import ./network { LossPercent, Network }
 import ./player { Player }
-import ./signatures { Node, issue_key }
+import ./signatures { Certificate, Node, issue_key }
 import ./validator { Validator }
 import ./wiretap { Wiretap }
 
-pub type SeasonCount = Size where it >= 1
-pub type PlayerCount = Size where it >= 2
-pub type ValidatorCount = Size where it >= 6
+pub type SeasonCount = Int where it >= 1
 
+pub type PlayerCount = Int
+  where it >= 2 and Size.of(it) is not none, "must be at least 2, and not too large"
+
+// Fewer than six can't withstand a liar.
+pub type ValidatorCount = Int
+  where it >= 6 and Size.of(it) is not none, "must be at least 6, and not too large"
+
+// Simulates a board game campaign, and prints each piece's history.
 pub data Settings {
-  seed: Int = 1,
-  seasons: SeasonCount = 3,
-  players: PlayerCount = 4,
-  validators: ValidatorCount = 6,
-  loss: LossPercent = 10,
+  seed: Int = 1,                   // the same seed repeats a run
+  seasons: SeasonCount = 3,        // how many seasons to play
+  players: PlayerCount = 4,        // how many players, at least 2
+  validators: ValidatorCount = 6,  // how many validators, at least 6
+  loss: LossPercent = 10,          // the percentage of messages that are lost
 }
+
+pub Settings is cli.Cli
 
 pub type Campaign {
   pub readonly settings: Settings,
@@ -102,6 +113,13 @@ fn Campaign.post(edit self, outbox: Outbox) {
     @wiretap.observe(envelope.message, @now)
     @network.send(envelope, @now)
   }
+}
+
+// The pieces and the decisions as the first validator has them. The audit compares the others'.
+pub fn Campaign.ledger(self) -> read Ledger { @validators[0].replica.ledger }
+
+pub fn Campaign.decisions(self) -> [Certificate<Vote>] {
+  @validators[0].replica.decisions[..@settings.seasons]
 }
 
 pub fn Campaign.evidence(self) -> Evidence {
