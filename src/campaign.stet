@@ -1,6 +1,7 @@
 // Runs validators and players on a simulated network. The same settings always give the same run.
 import cli
 import random
+import ./actions { PlayerId }
 import ./audit { Ending, Evidence }
 import ./checkpoints { Vote }
 import ./client { Client }
@@ -27,11 +28,15 @@ pub data Settings {
   seed: Int = 1,                   // the same seed repeats a run
   seasons: SeasonCount = 3,        // how many seasons to play
   players: PlayerCount = 4,        // how many players, at least 2
+  cheaters: Size = 2,              // how many of the players cheat
   validators: ValidatorCount = 6,  // how many validators, at least 6
   loss: LossPercent = 10,          // the percentage of messages that are lost
-}
+} where cheaters <= players, "--cheaters is more than --players"
 
 pub Settings is cli.Cli
+
+// The last players are the ones who cheat.
+pub fn Settings.is_cheater(self, player: PlayerId) -> Bool { player >= @players - @cheaters }
 
 pub type Campaign {
   pub readonly settings: Settings,
@@ -60,7 +65,7 @@ fn Campaign.new(settings: Settings) -> Campaign {
 
   players = List.filled_by(settings.players, player => {
     client = Client.new(issue_key(:player(player)), committee, settings.players)
-    Player.new(client, settings.players, random.new(seeds.next()))
+    Player.new(client, settings.players, settings.is_cheater(player), random.new(seeds.next()))
   })
 
   Campaign {

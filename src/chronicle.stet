@@ -13,8 +13,17 @@ pub fn chronicle(campaign: Campaign, violations: [Violation]) -> Text {
 fn setup(campaign: Campaign) -> List<Text> {
   settings = campaign.settings
   network = campaign.network
+  cheaters =
+    List.filled_by(settings.players, player => player).filter(player => settings.is_cheater(player))
+  cheater_names = if cheaters.is_empty() {
+    "none"
+  } else {
+    cheaters.map(player => names.player(player)).join(", ")
+  }
+
   [
     "Seed {settings.seed}: {settings.players} players, and {settings.validators} validators with a quorum of {campaign.committee.quorum()}",
+    "Cheaters: {cheater_names}",
     "Network: {network.lost_count.with_commas()} of {network.sent_count.with_commas()} messages lost in {campaign.now.with_commas()} ticks",
   ]
 }

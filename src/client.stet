@@ -41,6 +41,11 @@ pub fn Client.submit(
   @attempts.push(Attempt { request, endorsements: Roll.new(), sent_at: now })
 }
 
+// Asks every validator once, and ignores the answers. Only a cheater has a use for this.
+pub fn Client.request_once(self, take action: Action, edit outbox: Outbox) {
+  outbox.broadcast(@replica.committee, :request(@key.sign(action)))
+}
+
 pub fn Client.receive(edit self, from: Node, message: Message, edit outbox: Outbox) {
   if message is :endorsement(endorsement) {
     @on_endorsement(endorsement, edit outbox)

@@ -21,6 +21,7 @@ test "settings that can't work are refused" with scenarios {
         "--seasons 0",
         "--loss 100",
         "--loss -1",
+        "--cheaters 5",
         "--players 9223372036854775807",
         "--validators 9223372036854775807",
       )
