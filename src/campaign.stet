@@ -5,11 +5,13 @@ import ./actions { PlayerId }
 import ./audit { Ending, Evidence }
 import ./checkpoints { Vote }
 import ./client { Client }
-import ./committee { Committee }
+import ./committee { Committee, ValidatorId }
 import ./ledger { Ledger }
+import ./liar { Liar, Lie }
 import ./messages { Envelope, Outbox, Tick }
 import ./network { LossPercent, Network }
 import ./player { Player }
+import ./replica { Replica }
 import ./signatures { Certificate, Node, issue_key }
 import ./validator { Validator }
 import ./wiretap { Wiretap }
@@ -30,10 +32,12 @@ pub data Settings {
   players: PlayerCount = 4,        // how many players, at least 2
   cheaters: Size = 2,              // how many of the players cheat
   validators: ValidatorCount = 6,  // how many validators, at least 6
+  liar: Lie = :two_faced,          // how one validator lies
+  no_liar: Bool = false,           // make every validator honest
   loss: LossPercent = 10,          // the percentage of messages that are lost
 } where cheaters <= players, "--cheaters is more than --players"
 
-pub Settings is cli.Cli
+pub Settings is cli.Cli { liar as "--liar" }
 
 // The last players are the ones who cheat.
 pub fn Settings.is_cheater(self, player: PlayerId) -> Bool { player >= @players - @cheaters }
@@ -41,14 +45,16 @@ pub fn Settings.is_cheater(self, player: PlayerId) -> Bool { player >= @players 
 pub type Campaign {
   pub readonly settings: Settings,
   pub readonly committee: Committee,
-  pub readonly validators: List<Validator>,
+  pub readonly liar_seat: ValidatorId?,
   pub readonly network: Network,
   pub readonly wiretap: Wiretap,
   pub readonly now: Tick = 0,
+  validators: List<Validator>,
+  liar: Liar?,  // stands between the validator in its seat and the network
   players: List<Player>,
 }
 
-// Plays until every validator has closed the last season.
+// Plays until every honest validator has closed the last season.
 pub fn play(settings: Settings) -> Campaign {
   var campaign = Campaign.new(settings)
   while not campaign.is_over() { campaign.step() }
@@ -68,10 +74,22 @@ fn Campaign.new(settings: Settings) -> Campaign {
     Player.new(client, settings.players, settings.is_cheater(player), random.new(seeds.next()))
   })
 
+  liar_seat: ValidatorId? = if settings.no_liar { none } else { seeds.below(settings.validators) }
+  liar = liar_seat.map(
+    seat => Liar.new(
+      issue_key(:validator(seat)),
+      settings.liar,
+      committee,
+      random.new(seeds.next()),
+    )
+  )
+
   Campaign {
     settings,
     committee,
+    liar_seat,
     validators,
+    liar,
     network,
     wiretap: Wiretap.new(committee.quorum()),
     players,
@@ -79,7 +97,11 @@ fn Campaign.new(settings: Settings) -> Campaign {
 }
 
 fn Campaign.is_over(self) -> Bool {
-  @validators.all(validator => validator.replica.season() > @settings.seasons)
+  @honest_members().all(member => @validators[member].replica.season() > @settings.seasons)
+}
+
+pub fn Campaign.honest_members(self) -> List<ValidatorId> {
+  @committee.members.filter(member => member != @liar_seat)
 }
 
 fn Campaign.step(edit self) {
@@ -93,7 +115,12 @@ fn Campaign.deliver(edit self, envelope: Envelope) {
   Envelope { from, to, message } = envelope
   var outbox = Outbox.new(to)
   match to {
-    :validator(member) => @validators[member].receive(from, message, @now, edit outbox)
+    :validator(member) => {
+      @validators[member].receive(from, message, @now, edit outbox)
+      if member == @liar_seat and edit @liar is some(liar) {
+        liar.overhear(envelope, @validators[member].replica.season(), edit outbox)
+      }
+    }
     :player(player) => @players[player].client.receive(from, message, edit outbox)
   }
 
@@ -113,31 +140,36 @@ fn Campaign.wake(edit self, node: Node) {
   @post(outbox)
 }
 
-fn Campaign.post(edit self, outbox: Outbox) {
+fn Campaign.post(edit self, take outbox: Outbox) {
+  if outbox.sender is :validator(member) and member == @liar_seat and edit @liar is some(liar) {
+    outbox = liar.tamper(outbox)
+  }
+
   for envelope in outbox.envelopes {
     @wiretap.observe(envelope.message, @now)
     @network.send(envelope, @now)
   }
 }
 
-// The pieces and the decisions as the first validator has them. The audit compares the others'.
-pub fn Campaign.ledger(self) -> read Ledger { @validators[0].replica.ledger }
+// The pieces and the decisions as the first honest validator has them. The audit compares the
+// others'.
+pub fn Campaign.ledger(self) -> read Ledger { @validators[@honest_members()[0]].replica.ledger }
 
 pub fn Campaign.decisions(self) -> [Certificate<Vote>] {
-  @validators[0].replica.decisions[..@settings.seasons]
+  @validators[@honest_members()[0]].replica.decisions[..@settings.seasons]
 }
 
 pub fn Campaign.evidence(self) -> Evidence {
-  // While the slowest validator catches up, the others may close more seasons, which are empty.
-  endings = @validators.map(validator => Ending {
-    checkpoints: validator.replica.decisions[..@settings.seasons].map(
-      decision => copy decision.statement.checkpoint
-    ),
-    owners: Map.of(
-      validator.replica.ledger.pieces.entry_list(),
-      entry => (entry.key, entry.value.owner),
-    ),
-  })
-
+  endings =
+    @honest_members().map(member => ending_of(@validators[member].replica, @settings.seasons))
   Evidence { player_count: @settings.players, sightings: @wiretap.sightings, endings }
+}
+
+fn ending_of(replica: Replica, seasons: SeasonCount) -> Ending {
+  // While the slowest validator catches up, the others may close more seasons, which are empty.
+  decisions = replica.decisions[..seasons]
+  Ending {
+    checkpoints: decisions.map(decision => copy decision.statement.checkpoint),
+    owners: Map.of(replica.ledger.pieces.entry_list(), entry => (entry.key, entry.value.owner)),
+  }
 }

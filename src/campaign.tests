@@ -1,7 +1,7 @@
 import ./audit { violations }
 
 test "honest players make every kind of move, and the audit passes" {
-  campaign = play(Settings { seed: each(1..=5), cheaters: 0, loss: each(0, 30) })
+  campaign = play(Settings { seed: each(1..=5), cheaters: 0, no_liar: true, loss: each(0, 30) })
   ledger = campaign.validators[0].replica.ledger
   expect campaign.validators.all(validator => validator.replica.ledger.pieces == ledger.pieces)
   expect violations(campaign.evidence()) == []
@@ -13,7 +13,7 @@ test "honest players make every kind of move, and the audit passes" {
 }
 
 test "the audit passes when every player cheats" {
-  campaign = play(Settings { seed: each(1..=3), seasons: 8, cheaters: 4 })
+  campaign = play(Settings { seed: each(1..=3), seasons: 8, cheaters: 4, no_liar: true })
   expect violations(campaign.evidence()) == []
 
   // Some requests are refused by everyone, some split the validators, and some are final in secret.
@@ -21,4 +21,28 @@ test "the audit passes when every player cheats" {
   expect sightings.any(sighting => sighting.endorsers.size == 0)
   expect sightings.any(sighting => sighting.endorsers.size == 3)
   expect sightings.any(sighting => sighting.final_at is not none and not sighting.is_published)
+}
+
+type Cheaters = Int where 0 <= it <= 3
+type Validators = Int where 6 <= it <= 11
+type Loss = Int where 0 <= it <= 60
+
+// `play` only returns once every season has closed, so this also tests that a liar can't stall
+// them.
+test "every season closes and the audit passes, whatever the liar does" (
+  seed: Int,
+  liar: Lie,
+  cheaters: Cheaters,
+  validators: Validators,
+  loss: Loss,
+) {
+  campaign = play(Settings { seed, seasons: 2, players: 3, cheaters, validators, liar, loss })
+  expect violations(campaign.evidence()) == []
+}
+
+test "a silent leader costs a round, and nothing else" {
+  campaign = play(Settings { seasons: 6, liar: :silent, loss: 0 })
+  rounds = campaign.decisions().map(decision => decision.statement.round)
+  expect rounds.sorted() == [1, 1, 1, 1, 1, 2]
+  expect violations(campaign.evidence()) == []
 }

@@ -24,6 +24,7 @@ fn setup(campaign: Campaign) -> List<Text> {
   [
     "Seed {settings.seed}: {settings.players} players, and {settings.validators} validators with a quorum of {campaign.committee.quorum()}",
     "Cheaters: {cheater_names}",
+    "Liar: {campaign.liar_seat.map(seat => "{names.validator(seat)} {settings.liar.description}") else "none"}",
     "Network: {network.lost_count.with_commas()} of {network.sent_count.with_commas()} messages lost in {campaign.now.with_commas()} ticks",
   ]
 }

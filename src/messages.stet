@@ -24,7 +24,7 @@ pub type Message =
 pub data Envelope { from: Node, to: Node, message: Message }
 
 // What a node sends in answer to one message or one tick.
-pub type Outbox { sender: Node, pub readonly envelopes: List<Envelope> = [] }
+pub type Outbox { pub readonly sender: Node, pub readonly envelopes: List<Envelope> = [] }
 
 pub fn Outbox.new(sender: Node) -> Outbox { Outbox { sender } }
 
