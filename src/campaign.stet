@@ -6,6 +6,7 @@ import ./audit { Ending, Evidence }
 import ./checkpoints { Vote }
 import ./client { Client }
 import ./committee { Committee, ValidatorId }
+import ./freezes { Endorsements, Freeze }
 import ./ledger { Ledger }
 import ./liar { Liar, Lie }
 import ./messages { Envelope, Outbox, Tick }
@@ -41,6 +42,10 @@ pub Settings is cli.Cli { liar as "--liar" }
 
 // The last players are the ones who cheat.
 pub fn Settings.is_cheater(self, player: PlayerId) -> Bool { player >= @players - @cheaters }
+
+pub fn Settings.cheater_ids(self) -> List<PlayerId> {
+  List.filled_by(@cheaters, at => @players - @cheaters + at)
+}
 
 pub type Campaign {
   pub readonly settings: Settings,
@@ -157,6 +162,14 @@ pub fn Campaign.ledger(self) -> read Ledger { @validators[@honest_members()[0]].
 
 pub fn Campaign.decisions(self) -> [Certificate<Vote>] {
   @validators[@honest_members()[0]].replica.decisions[..@settings.seasons]
+}
+
+pub fn Campaign.freezes(self) -> List<Freeze> {
+  Endorsements {
+    sightings: @wiretap.sightings,
+    honest: @honest_members(),
+    quorum: @committee.quorum(),
+  }.freezes()
 }
 
 pub fn Campaign.evidence(self) -> Evidence {

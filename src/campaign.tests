@@ -38,6 +38,11 @@ test "every season closes and the audit passes, whatever the liar does" (
 ) {
   campaign = play(Settings { seed, seasons: 2, players: 3, cheaters, validators, liar, loss })
   expect violations(campaign.evidence()) == []
+
+  // Nobody can freeze an honest player's pieces.
+  for freeze in campaign.freezes() {
+    expect freeze.requests.all(request => campaign.settings.is_cheater(request.player))
+  }
 }
 
 test "a silent leader costs a round, and nothing else" {
@@ -45,4 +50,11 @@ test "a silent leader costs a round, and nothing else" {
   rounds = campaign.decisions().map(decision => decision.statement.round)
   expect rounds.sorted() == [1, 1, 1, 1, 1, 2]
   expect violations(campaign.evidence()) == []
+}
+
+test "a frozen piece is freed, and is used in a later season" {
+  campaign = play(Settings { seasons: 8, liar: each(Lie.all) })
+  expect campaign.freezes().any(freeze => freeze.versions.any(version => {
+    campaign.ledger().applied.holder(version) is some(action) and action.season > freeze.season
+  }))
 }

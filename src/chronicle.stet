@@ -2,64 +2,84 @@
 import ./actions { Action, PieceId, Version }
 import ./audit { Violation }
 import ./campaign { Campaign }
-import ./ledger { Ledger, outputs }
+import ./freezes { Freeze }
+import ./ledger { outputs }
 import ./names
 
 pub fn chronicle(campaign: Campaign, violations: [Violation]) -> Text {
-  sections = [setup(campaign), seasons(campaign), histories(campaign), verdict(violations)]
+  freezes = campaign.freezes()
+  sections = [
+    setup(campaign),
+    seasons(campaign),
+    histories(campaign, freezes),
+    freeze_list(campaign, freezes),
+    verdict(violations),
+  ]
   sections.map(lines => lines.join("\n") + "\n").join("\n")
 }
 
 fn setup(campaign: Campaign) -> List<Text> {
   settings = campaign.settings
-  network = campaign.network
-  cheaters =
-    List.filled_by(settings.players, player => player).filter(player => settings.is_cheater(player))
-  cheater_names = if cheaters.is_empty() {
-    "none"
-  } else {
-    cheaters.map(player => names.player(player)).join(", ")
-  }
-
+  validators = "{settings.validators} validators with a quorum of {campaign.committee.quorum()}"
+  cheaters = settings.cheater_ids().map(player => names.player(player))
+  liar = campaign.liar_seat.map(seat => "{names.validator(seat)} {settings.liar.description}")
+  lost = campaign.network.lost_count.with_commas()
+  sent = campaign.network.sent_count.with_commas()
   [
-    "Seed {settings.seed}: {settings.players} players, and {settings.validators} validators with a quorum of {campaign.committee.quorum()}",
-    "Cheaters: {cheater_names}",
-    "Liar: {campaign.liar_seat.map(seat => "{names.validator(seat)} {settings.liar.description}") else "none"}",
-    "Network: {network.lost_count.with_commas()} of {network.sent_count.with_commas()} messages lost in {campaign.now.with_commas()} ticks",
+    "Seed {settings.seed}: {settings.players} players, and {validators}",
+    "Cheaters: {if cheaters.is_empty() { "none" } else { cheaters.join(", ") }}",
+    "Liar: {liar else "none"}",
+    "Network: {lost} of {sent} messages lost in {campaign.now.with_commas()} ticks",
   ]
 }
 
 fn seasons(campaign: Campaign) -> List<Text> {
+  var request_counts = List.filled(campaign.settings.seasons, 0)
+  for action, _ in campaign.wiretap.sightings { request_counts[action.season - 1] += 1 }
+
   var lines: List<Text> = ["Checkpoints"]
-  for decision in campaign.decisions() {
+  for at, decision in campaign.decisions() {
     vote = decision.statement
-    kept = vote.checkpoint.kept.size.with_noun("action", "actions")
+    kept = "{vote.checkpoint.kept.size} of {request_counts[at].with_noun("request", "requests")}"
     lines.push("  season {vote.season}: agreed in round {vote.round}, keeps {kept}")
   }
 
   lines
 }
 
-fn histories(campaign: Campaign) -> List<Text> {
+fn histories(campaign: Campaign, freezes: [Freeze]) -> List<Text> {
   ledger = campaign.ledger()
   var pieces = Set<PieceId>()
   for version, _ in ledger.pieces { pieces.add(version.piece) }
   for action in ledger.applied.list() { pieces.extend(action.inputs.map(input => input.piece)) }
 
+  var frozen_in = Map<Version, List<Size>>()
+  for freeze in freezes {
+    for version in freeze.versions { frozen_in.get_or_insert(version, []).push(freeze.season) }
+  }
+
   var lines: List<Text> = ["Pieces"]
   for piece in pieces.keys().sorted_by(piece => (piece.forge, piece.serial)) {
-    lines.append(history(campaign, piece))
+    lines.append(history(campaign, piece, frozen_in))
   }
 
   lines
 }
 
 // Follows a piece from its first version to where it is now.
-fn history(campaign: Campaign, piece: PieceId) -> List<Text> {
+fn history(campaign: Campaign, piece: PieceId, frozen_in: Map<Version, List<Size>>) -> List<Text> {
   ledger = campaign.ledger()
   var version = Version { piece, number: 1 }
   var rows: List<Text> = [first_row(campaign, piece)]
-  while ledger.applied.holder(version) is some(action) {
+  loop {
+    if frozen_in.get(version) is some(seasons) {
+      for season in seasons {
+        outcome = fate(campaign, version, season)
+        rows.push(row("", "season {season}", "frozen, then {outcome} by the checkpoint"))
+      }
+    }
+
+    action = ledger.applied.holder(version) else break
     if not outputs(action).has(version.next()) {
       rows.push(action_row(campaign, "end", action))
       return ["  {names.piece(piece)}: now part of {names.piece(action.inputs[0].piece)}"] + rows
@@ -87,11 +107,46 @@ fn first_row(campaign: Campaign, piece: PieceId) -> Text {
 fn action_row(campaign: Campaign, label: Str, action: Action) -> Text {
   sighting = campaign.wiretap.sightings[action]
   moment = if sighting.final_at is some(tick) { "tick {tick}" } else { "checkpoint" }
-  row(label, "season {action.season}, {moment}", names.action(action))
+  note = if sighting.final_at is none or sighting.is_published {
+    ""
+  } else {
+    " (no certificate sent)"
+  }
+
+  row(label, "season {action.season}, {moment}", "{names.action(action)}{note}")
 }
 
 fn row(label: Str, when: Str, what: Str) -> Text {
   "    {label.pad_end(4)} {when.pad_end(21)} {what}"
+}
+
+fn freeze_list(campaign: Campaign, freezes: [Freeze]) -> List<Text> {
+  if freezes.is_empty() { return ["No freezes"] }
+
+  var lines: List<Text> = ["Freezes"]
+  for freeze in freezes {
+    fates = freeze.versions.map(
+      version => "{names.version(version)} ({fate(campaign, version, freeze.season)})"
+    )
+    lines.push("  season {freeze.season}: {fates.join(", ")}")
+    for request in freeze.requests {
+      endorsers = campaign.wiretap.sightings[request].endorsers.keys()
+        .sorted()
+        .map(member => names.validator(member))
+      outcome = if campaign.ledger().applied.has(request) { "kept" } else { "dropped" }
+      lines.push(
+        "    {outcome.pad_end(7)}  {names.action(request)}, endorsed by {endorsers.join(" ")}"
+      )
+    }
+  }
+
+  lines
+}
+
+// What the season's checkpoint did with a frozen version.
+fn fate(campaign: Campaign, version: Version, season: Size) -> Str {
+  is_consumed = campaign.ledger().applied.holder(version)?.season == season
+  if is_consumed { "consumed" } else { "freed" }
 }
 
 fn verdict(violations: [Violation]) -> List<Text> {

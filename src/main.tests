@@ -3,6 +3,15 @@ import server/scenarios { run_command }
 
 fn with_tool(scene: fn()) { scenarios.run(main, autostart: false, scene) }
 
+const small_campaign: [u8] = embed "../test/small_campaign.out"
+
+test "a small campaign prints its histories and its freeze" with scenarios {
+  with_tool(() => {
+    printed = run_command("--seed 14 --seasons 2 --players 2 --cheaters 1")
+    expect printed.exit_code == 0 and printed.stdout.bytes == small_campaign
+  })
+}
+
 test "a seed repeats a run, and another seed doesn't" with scenarios {
   with_tool(() => {
     first = run_command("--seed 7 --seasons 1")

@@ -1,0 +1,31 @@
+import ./samples { ann, bo, combine, cy, give, piece }
+
+// Validator 5 is the liar.
+fn freezes_after(endorsed: [(Action, List<ValidatorId>)]) -> List<Freeze> {
+  sightings =
+    Map.of(endorsed, ((action, members)) => (copy action, Sighting { endorsers: Set.of(members) }))
+  Endorsements { sightings, honest: [0, 1, 2, 3, 4], quorum: 5 }.freezes()
+}
+
+const to_bo = give(ann, [piece(ann, 1)], bo)
+const to_cy = give(ann, [piece(ann, 1)], cy)
+const both = combine(ann, [piece(ann, 1), piece(ann, 2)])
+
+test "a split freezes every piece that either request uses" {
+  expect freezes_after([(to_bo, [0, 1, 2, 5]), (both, [3, 4, 5])])
+    == [Freeze { season: 1, requests: [to_bo, both], versions: [piece(ann, 1), piece(ann, 2)] }]
+}
+
+test "a conflict that one side wins freezes only the loser's other pieces" {
+  expect freezes_after([(to_bo, [0, 1, 2, 3, 5]), (to_cy, [4, 5])]) == []
+  expect freezes_after([(to_bo, [0, 1, 2, 3, 5]), (both, [4, 5])])
+    == [Freeze { season: 1, requests: [to_bo, both], versions: [piece(ann, 2)] }]
+}
+
+test "a request that ran out of time isn't a freeze, whatever else the liar endorsed" {
+  expect freezes_after([(to_bo, [0, 1]), (to_cy, [5])]) == []
+}
+
+test "requests in different seasons don't conflict" {
+  expect freezes_after([(to_bo, [0, 1]), (Action { ..to_cy, season: 2 }, [2, 3])]) == []
+}
