@@ -1,3 +1,4 @@
+import ./actions { Version }
 import ./audit { violations }
 
 test "honest players make every kind of move, and the audit passes" {
@@ -38,6 +39,16 @@ test "every season closes and the audit passes, whatever the liar does" (
 ) {
   campaign = play(Settings { seed, seasons: 2, players: 3, cheaters, validators, liar, loss })
   expect violations(campaign.evidence()) == []
+
+  // An honest validator endorses one action for each version in a season, and only if asked.
+  for member in campaign.honest_members() {
+    var used = Set<(Size, Version)>()
+    for action, sighting in campaign.wiretap.sightings {
+      if not sighting.endorsers.has(member) { continue }
+      expect sighting.is_requested
+      for input in action.inputs { expect used.add((action.season, input)) }
+    }
+  }
 
   // Nobody can freeze an honest player's pieces.
   for freeze in campaign.freezes() {
