@@ -18,3 +18,20 @@
 5. Nobody moves my piece but me.
 6. No piece is frozen for good: every season closes, whatever the liar does, and a piece that the
    checkpoint didn't consume can be used in the next one.
+
+## Other rules that a user would notice
+- Each player is dealt a forge. Crafting uses a version of the forge, and makes a piece of strength
+  1 that's named after that forge.
+- Combining takes two or more different pieces, none of them a forge. The first gets their total
+  strength, and the others end.
+- A gift takes one or more pieces, and goes to another player, who can't refuse it. Simulated
+  players never give a forge away.
+- A request is only good for the season that it names. One that the checkpoint drops, even an honest
+  one that came too late, has to be made anew.
+- A season stays open for 200 ticks on each validator's own clock. It closes sooner on a validator
+  that sees more validators closing it than could be liars.
+- A version counts as frozen once no action on it can reach a quorum without more help from the
+  liar. A request that merely ran out of time isn't a freeze.
+- The last players are the cheaters. They send conflicting requests, hide final actions, replay spent
+  versions, and try to move other players' pieces. They aren't punished.
+- The seed picks which validator lies. There's only one, however large the committee is.
