@@ -47,12 +47,6 @@ pub proof fn quorums_overlap(
   }
 
   count_both(committee.members, in_first, in_second)
-  counts_overlap(
-    committee.members,
-    member => in_first(member) and in_second(member),
-    member => not lies(member),
-  )
-  count_rest(committee.members, lies)
 }
 
 // What a quorum has signed can't be vetoed, since only the liars in it would deny it.
@@ -71,12 +65,6 @@ pub proof fn quorum_is_never_vetoed(
   claim committee.members.count(denies) < committee.veto()
 
   count_both(committee.members, signed, denies)
-  counts_overlap(
-    committee.members,
-    member => signed(member) and denies(member),
-    member => not lies(member),
-  )
-  count_rest(committee.members, lies)
 }
 
 // Two groups that are each too small for a veto can't cover a quorum.
@@ -94,14 +82,7 @@ pub proof fn quorum_outnumbers_two_minorities(
     in_quorum(member) and not in_first(member) and not in_second(member)
   }
 
-  count_rest(committee.members, in_first)
-  count_rest(committee.members, in_second)
   count_both(committee.members, member => not in_first(member), member => not in_second(member))
-  counts_overlap(
-    committee.members,
-    in_quorum,
-    member => not in_first(member) and not in_second(member),
-  )
 }
 
 proof fn count_both(
@@ -113,8 +94,4 @@ proof fn count_both(
     >= members.count(first) + members.count(second) - members.size
 
   if members.size > 0 { count_both(members[..members.size - 1], first, second) }
-}
-
-proof fn count_rest(members: [ValidatorId], passes: fn(ValidatorId) -> Bool) {
-  claim members.count(member => not passes(member)) == members.size - members.count(passes)
 }

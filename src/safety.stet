@@ -108,6 +108,7 @@ pub proof fn decided_checkpoint_is_sound(season: Season, decision: Vote) {
 
   claim season.is_sound(decision.checkpoint)
 
+  // The quorum has an honest voter, and every honest vote is sound.
   quorums_overlap(
     season.committee,
     member => season.votes_for(member, decision),
