@@ -38,3 +38,11 @@ test "settings that can't work are refused" with scenarios {
     expect refused.exit_code == 2 and refused.stdout == ""
   })
 }
+
+test "with no cheaters, nothing freezes" with scenarios {
+  with_tool(() => {
+    printed = run_command("--cheaters 0 --no-liar --seasons 1").stdout
+    expect printed.contains("\nCheaters: none\nLiar: none\n")
+    expect printed.ends_with("\nNo freezes\n\nAudit passed\n")
+  })
+}

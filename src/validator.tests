@@ -1,6 +1,6 @@
 import ./actions { ActionSet }
 import ./messages { Envelope }
-import ./samples { ann, bo, certified, craft, cy, forge, give }
+import ./samples { ann, bo, certified, craft, cy, forge, give, keeping }
 import ./signatures { issue_key }
 
 // Six validators on a network that takes one tick, and loses only what a test says.
@@ -140,4 +140,15 @@ test "only the round's leader gets a vote" {
   proposal = Proposal { season: 1, round: 1, reports }
   expect bench.tell(0, :proposal(issue_key(:validator(1)).sign(proposal))).is_empty()
   expect bench.tell(0, :proposal(issue_key(:validator(2)).sign(proposal))) is [:vote(_), ..]
+}
+
+test "players can't close a season or decide its checkpoint" {
+  var bench = Bench.new()
+  for player in everyone {
+    key = issue_key(:player(player))
+    _ = bench.tell(0, :report(key.sign(report_by(player, 1).statement.value)))
+    _ = bench.tell(0, :vote(key.sign(keeping([]))))
+  }
+
+  expect bench.validators[0].pledges.is_open() and bench.validators[0].replica.season() == 1
 }
