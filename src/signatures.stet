@@ -13,18 +13,33 @@ pub fn issue_key(owner: Node) -> SigningKey { SigningKey { owner } }
 pub type Signed<T: Owned> { pub readonly signer: Node, pub readonly statement: Frozen<T> }
 
 pub fn SigningKey.sign<T: Owned>(self, take statement: T) -> Signed<T> {
+  claim result.signer == @owner and identical(result.statement.value, statement)
+
   Signed { signer: @owner, statement: Frozen.of(statement) }
 }
 
 // At most one signed statement from each validator.
 pub type Roll<T: Owned> { statements: Map<ValidatorId, Frozen<T>> }
 
-pub fn Roll.new<T: Owned>() -> Roll<T> { Roll { statements: Map() } }
+pub fn Roll.new<T: Owned>() -> Roll<T> {
+  claim every validator: ValidatorId { result.get(validator) is none }
+
+  Roll { statements: Map() }
+}
 
 pub fn Roll.get(self, validator: ValidatorId) -> read T? { (try @statements.get(validator)).value }
 
 // Replaces the signer's earlier statement. A player's signature counts for nothing here.
 pub fn Roll.put(edit self, signed: Signed<T>) {
+  // A statement only ever stands in the name of the validator that signed it.
+  claim every member: ValidatorId {
+    if signed.signer == :validator(member) {
+      @get(member) is some(statement) and identical(statement, signed.statement.value)
+    } else {
+      identical(@get(member), (old self).get(member))
+    }
+  }
+
   if signed.signer is :validator(validator) { @statements[validator] = signed.statement }
 }
 
@@ -42,8 +57,13 @@ pub fn Roll.certify<T: Equal + Copy + Owned>(
 ) -> Certificate<T>? {
   claim (result is not none)
     == (committee.members.count(member => @get(member) == statement) >= committee.quorum())
+
+  // The certificate is for the statement that each of its signers signed, and others will accept
+  // it.
   claim if result is some(certificate) {
-    every signer in certificate.signers { @get(signer) == statement }
+    identical(certificate.statement.value, statement)
+      and certificate.is_valid(committee)
+      and every signer in certificate.signers { @get(signer) == statement }
   }
 
   signers = committee.members.filter(member => @get(member) == statement)

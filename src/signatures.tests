@@ -18,6 +18,14 @@ test "five validators of six make a certificate" {
   expect certificate.signers == [0, 1, 2, 3, 5] and certificate.is_valid(committee)
 }
 
+test "a certificate is for what its signers signed, whoever else signed first or last" {
+  dissent: List<(Node, Int)> = [(:validator(4), 8)]
+  agreed = four_agree + [(:validator(5), 7)]
+  roll = roll_of(each(dissent + agreed, agreed + dissent))
+  certificate = roll.certify(Committee.new(6), 7) else panic("no quorum")
+  expect certificate.statement.value == 7 and certificate.signers == [0, 1, 2, 3, 5]
+}
+
 test "a repeat, another statement, an outsider or a player doesn't make up the fifth" {
   fifth: (Node, Int) =
     each((:validator(3), 7), (:validator(4), 8), (:validator(6), 7), (:player(4), 7))
