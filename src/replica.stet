@@ -103,8 +103,12 @@ pub fn apply_checkpoint(edit ledger: Ledger, checkpoint: Checkpoint) {
   }
 
   while not checkpoint.kept.all(action => ledger.applied.has(action)) {
+    invariant is_partway(old ledger, ledger, checkpoint)
+
     var made_progress = false
     for action in checkpoint.kept {
+      invariant is_partway(old ledger, ledger, checkpoint)
+
       if not ledger.applied.has(action) and is_ready(ledger, action) {
         apply_final(edit ledger, action)
         made_progress = true
@@ -117,11 +121,26 @@ pub fn apply_checkpoint(edit ledger: Ledger, checkpoint: Checkpoint) {
   }
 }
 
+// Nothing has been undone since the start, and all that's been added is the checkpoint's.
+spec fn is_partway(start: Ledger, now: Ledger, checkpoint: Checkpoint) -> Bool {
+  every action: Action {
+    if start.applied.has(action) {
+      now.applied.has(action)
+    } else {
+      checkpoint.kept.has(action) or not now.applied.has(action)
+    }
+  }
+}
+
 fn is_ready(ledger: Ledger, action: Action) -> Bool {
   ledger.refusal(action) is not some(:unknown(_))
 }
 
 fn apply_final(edit ledger: Ledger, action: Action) {
+  claim every other: Action {
+    ledger.applied.has(other) == ((old ledger).applied.has(other) or other == action)
+  }
+
   ledger.apply(action) catch _ {
     panic("with few enough liars, a final action is legal and has no rival")
   }
