@@ -15,6 +15,49 @@ pub type Replica {
   origins: Map<Version, Certificate<Action>> = Map(),
   // Certificates that arrived before the ones that make their inputs.
   waiting: List<Certificate<Action>> = [],
+  // Every action's certificate that it has accepted, in any season.
+  pub readonly accepted: ProofOnly<List<Certificate<Action>>> = proof_only([]),
+}
+  // Seasons end in order, each by a quorum's votes, and all that their checkpoints keep is applied.
+  claim every at, decision in @decisions {
+    decision.statement.season == at + 1
+      and decision.is_valid(@committee)
+      and every action in decision.statement.checkpoint.kept { @ledger.applied.has(action) }
+  }
+  // Nothing is applied without a valid certificate, or a checkpoint that keeps it.
+  claim every certificate in @accepted { certificate.is_valid(@committee) }
+  claim every certificate in @waiting { has_certificate(@accepted, certificate.statement.value) }
+  claim every action: Action {
+    if @ledger.applied.has(action) {
+      has_certificate(@accepted, action) or is_kept(@decisions, action)
+    }
+  }
+  // An action only waits while an input is unknown.
+  claim every certificate in @waiting { not is_ready(@ledger, certificate.statement.value) }
+  // Nothing is ever undone.
+  claim every method { @continues(old self) }
+
+pub spec fn has_certificate(certificates: [Certificate<Action>], action: Action) -> Bool {
+  any certificate in certificates { certificate.statement.value == action }
+}
+
+pub spec fn is_kept(decisions: [Certificate<Vote>], action: Action) -> Bool {
+  any decision in decisions { decision.statement.checkpoint.kept.has(action) }
+}
+
+// True if this has every decision and action that the earlier replica had.
+pub spec fn Replica.continues(self, earlier: Replica) -> Bool {
+  identical(@committee, earlier.committee)
+    and earlier.decisions.size <= @decisions.size
+    and identical(@decisions[..earlier.decisions.size], earlier.decisions)
+    and every action: Action {
+      if earlier.ledger.applied.has(action) { @ledger.applied.has(action) }
+    }
+}
+
+// True if the action is applied, or will be when its inputs are known.
+pub spec fn Replica.knows(self, action: Action) -> Bool {
+  @ledger.applied.has(action) or has_certificate(@waiting, action)
 }
 
 pub fn Replica.new(take committee: Committee, player_count: Size) -> Replica {
@@ -64,14 +107,35 @@ fn Replica.ask_for_missing(self, peer: Node, edit outbox: Outbox) {
 // Applies a final action as soon as its inputs are known. One from another season is ignored, since
 // that season's checkpoint has it.
 pub fn Replica.add_final(edit self, certificate: Certificate<Action>) {
+  spec counts =
+    certificate.statement.season == (old self).season() and certificate.is_valid(old @committee)
+
+  // A certificate that counts adds its own action and no other, and loses none that was waiting.
+  claim every other: Action {
+    @knows(other) == ((old self).knows(other) or (counts and other == certificate.statement.value))
+  }
+
+  claim if not counts { identical(self, old self) }
+  claim identical(@decisions, old @decisions)
+
   action = certificate.statement.value
   if action.season != @season() or not certificate.is_valid(@committee) { return }
   if @ledger.applied.has(action) or @waiting.any(other => other.statement.value == action) {
     return
   }
 
+  @accepted = proof_only(@accepted + [certificate])
   @waiting.push(certificate)
   while @waiting.find_where(other => is_ready(@ledger, other.statement.value)) is some(at) {
+    invariant every other: Action {
+      if (old @ledger).applied.has(other) { @ledger.applied.has(other) }
+    }
+
+    invariant every other: Action {
+      (@ledger.applied.has(other) or has_certificate(@waiting, other))
+        == ((old self).knows(other) or other == action)
+    }
+
     ready = @waiting.remove(at)
     apply_final(edit @ledger, ready.statement.value)
     for output in outputs(ready.statement.value) { @origins[output] = ready }
