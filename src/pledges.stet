@@ -26,9 +26,11 @@ pub type Pledges {
   // Every report names the latest vote before its round.
   claim every report in @reports { is_latest(report.last_vote, @ballots, report.round) }
   claim is_latest(@last_vote, @ballots, @round + 1)
-  // Every vote follows from a quorum of reports for its round.
+  // Every vote follows from a quorum of reports for its own season and round.
   claim every ballot in @ballots {
-    ballot.vote.round <= @round
+    ballot.vote.season == @season
+      and ballot.vote.round <= @round
+      and ballot.vote.season == ballot.proposal.season
       and ballot.vote.round == ballot.proposal.round
       and ballot.proposal.has_quorum(@committee)
       and ballot.proposal.leads_to(@committee, ballot.vote.checkpoint)
@@ -115,6 +117,14 @@ pub fn Pledges.enter_round(edit self, round: Size) -> Signed<Report> {
 
 // Votes on the first sound proposal for the current round.
 pub fn Pledges.vote(edit self, proposal: Proposal) -> Signed<Vote>? {
+  // An earlier season's proposal would drop this season's final actions, so it gets no vote.
+  claim (result is not none)
+    == (not @is_open()
+      and proposal.season == @season
+      and proposal.round == @round
+      and proposal.has_quorum(@committee)
+      and every ballot in old @ballots { ballot.vote.round != @round })
+
   claim if result is some(signed) {
     identical(@ballots, old @ballots + [Ballot { vote: signed.statement.value, proposal }])
   } else {

@@ -142,6 +142,27 @@ test "only the round's leader gets a vote" {
   expect bench.tell(0, :proposal(issue_key(:validator(2)).sign(proposal))) is [:vote(_), ..]
 }
 
+test "a leader who replays last season's reports gets no votes, and the final action is kept" {
+  var bench = Bench.new(), reports = Roll.new<Report>()
+  for member in everyone { reports.put(report_by(member, 1)) }
+  bench.run(season_length + 10, _ => false)
+  expect bench.ask(everyone, craft(ann, season: 2)) == 6
+
+  // Everyone closes season 2, and waits for validator 3 to propose.
+  bench.run(season_length + 10, envelope => envelope.message is :proposal(_))
+  expect bench.validators.all(validator => validator.pledges.round == 1)
+
+  // It signs the old proposal as it was, or with the new season on it.
+  replay = issue_key(:validator(3)).sign(Proposal { season: each(1, 2), round: 1, reports })
+  for member in everyone { expect bench.tell(member, :proposal(replay)).is_empty() }
+
+  bench.run(20, _ => false)
+  for validator in bench.validators {
+    expect validator.replica.decisions[1].statement.value
+      == keeping([craft(ann, season: 2)], season: 2)
+  }
+}
+
 test "players can't close a season or decide its checkpoint" {
   var bench = Bench.new()
   for player in everyone {
