@@ -1,10 +1,10 @@
-// What an honest validator may sign in one season. Safety rests on these rules alone, and not on
-// when messages arrive or timers fire.
-import ./actions { Action, ActionSet }
+// What an honest validator may sign. Safety rests on these rules alone, and not on when messages
+// arrive or timers fire. The validator's key is here and nowhere else.
+import ./actions { Action, ActionSet, Version, conflict }
 import ./checkpoints { Proposal, Report, Vote }
 import ./committee { Committee }
 import ./ledger { Ledger }
-import ./signatures { Signed, SigningKey }
+import ./signatures { Certificate, Node, Roll, Signed, SigningKey }
 
 // A vote, and the proposal that it answered.
 pub data Ballot { vote: Vote, proposal: Proposal }
@@ -12,60 +12,93 @@ pub data Ballot { vote: Vote, proposal: Proposal }
 pub type Pledges {
   key: SigningKey,
   pub readonly committee: Committee,
-  pub readonly season: Size,
+  pub readonly season: Size = 1,
   pub readonly endorsed: ActionSet = ActionSet.new(),
   pub readonly round: Size = 0,  // 0 while the season is open
   last_vote: Vote? = none,
+  // All that it has signed, in any season.
+  pub readonly endorsements: ProofOnly<List<Action>> = proof_only([]),
   pub readonly reports: ProofOnly<List<Report>> = proof_only([]),
   pub readonly ballots: ProofOnly<List<Ballot>> = proof_only([]),
 }
-  // Every report lists exactly what was endorsed, so nothing is endorsed after the first one.
-  claim every report in @reports {
-    0 < report.round <= @round and identical(report.endorsed, @endorsed)
+  // It holds on to all of this season's endorsements, and to none from before.
+  claim every action in @endorsements { action.season <= @season }
+  claim lists_endorsements(@endorsed, @endorsements, @season)
+  // It never endorses two actions on one version in the same season.
+  claim every a in @endorsements {
+    every b in @endorsements { a.season != b.season or not conflict(a, b) }
   }
-  // Every report names the latest vote before its round.
-  claim every report in @reports { is_latest(report.last_vote, @ballots, report.round) }
-  claim is_latest(@last_vote, @ballots, @round + 1)
+  // Every report lists exactly what its season endorsed, so nothing is endorsed after the first.
+  claim every report in @reports {
+    report.season < @season or (report.season == @season and 0 < report.round <= @round)
+  }
+  claim every report in @reports {
+    lists_endorsements(report.endorsed, @endorsements, report.season)
+  }
+  // Every report names the season's latest vote before its round.
+  claim every report in @reports {
+    is_latest(report.last_vote, @ballots, report.season, report.round)
+  }
+  claim is_latest(@last_vote, @ballots, @season, @round + 1)
   // Every vote follows from a quorum of reports for its own season and round.
   claim every ballot in @ballots {
-    ballot.vote.season == @season
-      and ballot.vote.round <= @round
-      and ballot.vote.season == ballot.proposal.season
-      and ballot.vote.round == ballot.proposal.round
-      and ballot.proposal.has_quorum(@committee)
-      and ballot.proposal.leads_to(@committee, ballot.vote.checkpoint)
+    ballot.vote.season < @season or (ballot.vote.season == @season and ballot.vote.round <= @round)
   }
+  claim every ballot in @ballots { ballot.is_justified(@committee) }
   // There's at most one vote in a round.
   claim every a in @ballots {
-    every b in @ballots { a.vote.round != b.vote.round or a.vote == b.vote }
+    every b in @ballots {
+      a.vote.season != b.vote.season or a.vote.round != b.vote.round or a.vote == b.vote
+    }
   }
-  // Nothing that was signed is ever forgotten.
-  claim every method {
-    (every action: Action {
-      if (old @endorsed).has(action) { @endorsed.has(action) }
-    })
-      and extends(@reports, old @reports)
-      and extends(@ballots, old @ballots)
+  // Nothing that was signed is ever taken off the record.
+  claim every method { @continues(old self) }
+
+pub spec fn lists_endorsements(set: ActionSet, endorsements: [Action], season: Size) -> Bool {
+  every action: Action {
+    set.has(action) == (action.season == season and endorsements.has(action))
   }
+}
+
+// True if `vote` is the season's last before the round, or is none and there weren't any.
+pub spec fn is_latest(vote: Vote?, ballots: [Ballot], season: Size, round: Int) -> Bool {
+  if vote is some(latest) {
+    latest.season == season
+      and latest.round < round
+      and (any ballot in ballots { ballot.vote == latest })
+      and every ballot in ballots {
+        ballot.vote.season != season or not latest.round < ballot.vote.round < round
+      }
+  } else {
+    every ballot in ballots { ballot.vote.season != season or ballot.vote.round >= round }
+  }
+}
+
+pub spec fn Ballot.is_justified(self, committee: Committee) -> Bool {
+  @vote.season == @proposal.season
+    and @vote.round == @proposal.round
+    and @proposal.has_quorum(committee)
+    and @proposal.leads_to(committee, @vote.checkpoint)
+}
+
+// True if these are the same validator's pledges, with all that the earlier ones had signed.
+pub spec fn Pledges.continues(self, earlier: Pledges) -> Bool {
+  @signer() == earlier.signer()
+    and identical(@committee, earlier.committee)
+    and extends(@endorsements, earlier.endorsements)
+    and extends(@reports, earlier.reports)
+    and extends(@ballots, earlier.ballots)
+}
 
 spec fn extends<T: Exact>(now: [T], earlier: [T]) -> Bool {
   earlier.size <= now.size and identical(now[..earlier.size], earlier)
 }
 
-// True if `vote` is the last of those before the round, or is none and there weren't any.
-pub spec fn is_latest(vote: Vote?, ballots: [Ballot], round: Int) -> Bool {
-  if vote is some(latest) {
-    latest.round < round
-      and (any ballot in ballots { ballot.vote == latest })
-      and every ballot in ballots { not latest.round < ballot.vote.round < round }
-  } else {
-    every ballot in ballots { ballot.vote.round >= round }
-  }
+pub fn Pledges.new(key: SigningKey, take committee: Committee) -> Pledges {
+  Pledges { key, committee }
 }
 
-pub fn Pledges.new(key: SigningKey, take committee: Committee, season: Size) -> Pledges {
-  Pledges { key, committee, season }
-}
+pub fn Pledges.signer(self) -> Node { @key.owner }
 
 pub fn Pledges.is_open(self) -> Bool { @round == 0 }
 
@@ -91,7 +124,12 @@ pub fn Pledges.endorse(edit self, request: Signed<Action>, ledger: Ledger) -> Si
       })
 
   // What's signed is recorded, and no earlier endorsement is forgotten.
-  claim if result is some(endorsement) { endorsement.statement.value == action }
+  claim if result is some(endorsement) {
+    endorsement.statement.value == action and @endorsements == old @endorsements + [action]
+  } else {
+    identical(self, old self)
+  }
+
   claim every other: Action {
     @endorsed.has(other) == ((old @endorsed).has(other) or (result is not none and other == action))
   }
@@ -99,7 +137,10 @@ pub fn Pledges.endorse(edit self, request: Signed<Action>, ledger: Ledger) -> Si
   wanted = request.statement.value
   if not @is_open() or wanted.season != @season { return none }
   if request.signer != :player(wanted.player) or ledger.refusal(wanted) is not none { return none }
-  if @endorsed.add(wanted) { @key.sign(wanted) } else { none }
+  if not @endorsed.add(wanted) { return none }
+
+  @endorsements = proof_only(@endorsements + [wanted])
+  @key.sign(wanted)
 }
 
 // Moves to a later round, which closes the season if it was open.
@@ -115,6 +156,13 @@ pub fn Pledges.enter_round(edit self, round: Size) -> Signed<Report> {
   @key.sign(report)
 }
 
+// Proposes the reports for the current round, if they make a quorum. A proposal binds nobody, so
+// it isn't recorded.
+pub fn Pledges.propose(self, reports: Roll<Report>) -> Signed<Proposal>? {
+  proposal = Proposal { season: @season, round: @round, reports }
+  if proposal.has_quorum(@committee) { @key.sign(proposal) } else { none }
+}
+
 // Votes on the first sound proposal for the current round.
 pub fn Pledges.vote(edit self, proposal: Proposal) -> Signed<Vote>? {
   // An earlier season's proposal would drop this season's final actions, so it gets no vote.
@@ -123,7 +171,9 @@ pub fn Pledges.vote(edit self, proposal: Proposal) -> Signed<Vote>? {
       and proposal.season == @season
       and proposal.round == @round
       and proposal.has_quorum(@committee)
-      and every ballot in old @ballots { ballot.vote.round != @round })
+      and every ballot in old @ballots {
+        ballot.vote.season != @season or ballot.vote.round != @round
+      })
 
   claim if result is some(signed) {
     identical(@ballots, old @ballots + [Ballot { vote: signed.statement.value, proposal }])
@@ -140,4 +190,17 @@ pub fn Pledges.vote(edit self, proposal: Proposal) -> Signed<Vote>? {
   @last_vote = vote
   @ballots = proof_only(@ballots + [Ballot { vote, proposal }])
   @key.sign(vote)
+}
+
+// Lets the season's endorsements lapse, and that's what frees a frozen piece.
+pub fn Pledges.open_next_season(edit self, decision: Certificate<Vote>) {
+  proved require decision.statement.season == @season and decision.is_valid(@committee)
+
+  claim @season == old @season + 1 and @is_open()
+  claim every version: Version { @endorsed.holder(version) is none }
+
+  @season = decision.statement.season + 1
+  @endorsed = ActionSet.new()
+  @round = 0
+  @last_vote = none
 }

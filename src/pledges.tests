@@ -1,8 +1,8 @@
-import ./samples { ann, bo, craft, cy, forge, give }
+import ./samples { ann, bo, certified, craft, cy, forge, give }
 import ./signatures { Roll, issue_key }
 
 fn pledges_of(member: Size) -> Pledges {
-  Pledges.new(issue_key(:validator(member)), Committee.new(6), 1)
+  Pledges.new(issue_key(:validator(member)), Committee.new(6))
 }
 
 fn Pledges.accepts(edit self, action: Action) -> Bool {
@@ -59,4 +59,19 @@ test "a proposal without a quorum gets no vote" {
   var pledges = pledges_of(0), reports = Roll.new<Report>()
   reports.put(pledges.enter_round(1))
   expect pledges.vote(Proposal { season: 1, round: 1, reports }) is none
+}
+
+test "the next season starts with no endorsements and no vote" {
+  var pledges = pledges_of(0)
+  expect pledges.accepts(craft(ann))
+  _ = pledges.enter_round(1)
+  vote = pledges.vote(proposal_with([], 1)) else panic("it should vote")
+
+  pledges.open_next_season(certified(vote.statement.value))
+  gift = give(ann, [forge(ann)], bo, season: 2)
+  expect not pledges.accepts(craft(ann)) and pledges.accepts(gift)
+
+  report = pledges.enter_round(1).statement
+  expect report.season == 2 and report.endorsed.list() == [gift] and report.last_vote is none
+  expect pledges.vote(proposal_with([], 1)) is none
 }

@@ -5,7 +5,7 @@ import ./committee { Committee }
 import ./messages { Message, Outbox, Tick, resend_interval }
 import ./pledges { Pledges }
 import ./replica { Replica }
-import ./signatures { Node, Roll, Signed, SigningKey }
+import ./signatures { Certificate, Node, Roll, Signed, SigningKey }
 
 // How long a season stays open, on each validator's own clock.
 pub const season_length = 200
@@ -26,7 +26,6 @@ type Round {
 }
 
 pub type Validator {
-  key: SigningKey,
   pub readonly replica: Replica,
   pub readonly pledges: Pledges,
   opened_at: Tick = 0,
@@ -34,13 +33,11 @@ pub type Validator {
   votes: Roll<Vote> = Roll.new(),      // likewise
   round: Round = Round {},
 }
+  // A season's endorsements lapse just when its checkpoint has been applied.
+  claim @pledges.season == @replica.season() and identical(@pledges.committee, @replica.committee)
 
 pub fn Validator.new(key: SigningKey, committee: Committee, player_count: Size) -> Validator {
-  Validator {
-    key,
-    replica: Replica.new(committee, player_count),
-    pledges: Pledges.new(key, committee, 1),
-  }
+  Validator { replica: Replica.new(committee, player_count), pledges: Pledges.new(key, committee) }
 }
 
 fn Validator.committee(self) -> read Committee { @replica.committee }
@@ -50,13 +47,11 @@ pub fn Validator.receive(edit self, from: Node, message: Message, now: Tick, edi
     :request(request) => @on_request(from, request, edit outbox)
     :report(report) => @on_report(report, edit outbox)
     :proposal(proposal) => @on_proposal(proposal, edit outbox)
-    :vote(vote) => @on_vote(vote)
+    :vote(vote) => @on_vote(vote, now, edit outbox)
+    :decision(decision) => @on_decision(decision, now, edit outbox)
     :endorsement(_) => {}
-    :final(_) | :decision(_) | :want_origin(_) | :want_decision(_) =>
-      @replica.receive(from, message, edit outbox)
+    :final(_) | :want_origin(_) | :want_decision(_) => @replica.receive(from, message, edit outbox)
   }
-
-  if @replica.season() != @pledges.season { @open_next_season(now, edit outbox) }
 }
 
 pub fn Validator.tick(edit self, now: Tick, edit outbox: Outbox) {
@@ -116,12 +111,11 @@ fn Validator.enter_round(edit self, round: Size, edit outbox: Outbox) {
 }
 
 fn Validator.propose_if_leader(edit self, edit outbox: Outbox) {
-  if @round.has_proposed or @key.owner != @current_leader() { return }
+  if @round.has_proposed or @pledges.signer() != @current_leader() { return }
 
-  proposal = Proposal { season: @pledges.season, round: @pledges.round, reports: @reports }
-  if not proposal.has_quorum(@committee()) { return }
+  proposal = @pledges.propose(@reports) else return
   @round.has_proposed = true
-  @announce(:proposal(@key.sign(proposal)), edit outbox)
+  @announce(:proposal(proposal), edit outbox)
 }
 
 fn Validator.current_leader(self) -> Node {
@@ -133,14 +127,14 @@ fn Validator.on_proposal(edit self, proposal: Signed<Proposal>, edit outbox: Out
   if @pledges.vote(proposal.statement.value) is some(vote) { @announce(:vote(vote), edit outbox) }
 }
 
-fn Validator.on_vote(edit self, vote: Signed<Vote>) {
+fn Validator.on_vote(edit self, vote: Signed<Vote>, now: Tick, edit outbox: Outbox) {
   :validator(sender) = vote.signer else return
   if vote.statement.season != @pledges.season { return }
   if @votes.get(sender) is some(known) and known.round >= vote.statement.round { return }
   @votes.put(vote)
 
   if @votes.certify(@committee(), vote.statement.value) is some(decision) {
-    @replica.add_decision(decision)
+    @on_decision(decision, now, edit outbox)
   }
 }
 
@@ -149,12 +143,13 @@ fn Validator.announce(edit self, take statement: Message, edit outbox: Outbox) {
   @round.statements.push(statement)
 }
 
-// Fresh pledges forget the old season's endorsements, and that's what frees a frozen piece.
-fn Validator.open_next_season(edit self, now: Tick, edit outbox: Outbox) {
-  decision = @replica.decisions.last() else panic("a season has just ended")
-  outbox.broadcast(@committee(), :decision(decision))
+// If this ends the season, applies its checkpoint and opens the next one.
+fn Validator.on_decision(edit self, decision: Certificate<Vote>, now: Tick, edit outbox: Outbox) {
+  @replica.add_decision(decision)
+  if @replica.season() == @pledges.season { return }
 
-  @pledges = Pledges.new(@key, @committee(), @replica.season())
+  @pledges.open_next_season(decision)
+  outbox.broadcast(@committee(), :decision(decision))
   @opened_at = now
   @reports = Roll.new()
   @votes = Roll.new()
