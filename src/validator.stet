@@ -1,5 +1,5 @@
 // An honest validator. `Pledges` says what it may sign, and this module says when it does.
-import ./actions { Action }
+import ./actions { Action, Version }
 import ./checkpoints { Proposal, Report, Vote, leader }
 import ./committee { Committee }
 import ./messages { Message, Outbox, Tick, resend_interval }
@@ -35,6 +35,43 @@ pub type Validator {
 }
   // A season's endorsements lapse just when its checkpoint has been applied.
   claim @pledges.season == @replica.season() and identical(@pledges.committee, @replica.committee)
+  // What it repeats is on record too.
+  claim every statement in @round.statements { is_on_record(@pledges, statement) }
+  // It never starts its pledges or its replica afresh.
+  claim every method {
+    @pledges.continues(old @pledges) and @replica.continues(old @replica)
+  }
+
+// An endorsement, a report or a vote has to be in the validator's own name, and among its pledges.
+pub spec fn is_on_record(pledges: Pledges, message: Message) -> Bool {
+  match message {
+    :endorsement(signed) =>
+      signed.signer == pledges.signer() and pledges.endorsements.has(signed.statement.value)
+    :report(signed) => signed.signer == pledges.signer()
+      and any report in pledges.reports { identical(report, signed.statement.value) }
+    :vote(signed) => signed.signer == pledges.signer()
+      and any ballot in pledges.ballots { ballot.vote == signed.statement.value }
+    :request(_) | :final(_) | :proposal(_) | :decision(_) | :want_origin(_) | :want_decision(_) =>
+      true
+  }
+}
+
+// True if all that's in the outbox is on record.
+pub spec fn Validator.stands_by(self, outbox: Outbox) -> Bool {
+  every envelope in outbox.envelopes { is_on_record(@pledges, envelope.message) }
+}
+
+// True if a player asks in time for a legal move with their own pieces, and no rival came first.
+spec fn Validator.should_accept(self, request: Signed<Action>) -> Bool {
+  action = request.statement.value
+  @pledges.is_open()
+    and action.season == @pledges.season
+    and request.signer == :player(action.player)
+    and @replica.ledger.refusal(action) is none
+    and every input in action.inputs {
+      @pledges.endorsed.holder(input) is none or @pledges.endorsed.holder(input) == action
+    }
+}
 
 pub fn Validator.new(key: SigningKey, committee: Committee, player_count: Size) -> Validator {
   Validator { replica: Replica.new(committee, player_count), pledges: Pledges.new(key, committee) }
@@ -43,6 +80,26 @@ pub fn Validator.new(key: SigningKey, committee: Committee, player_count: Size) 
 fn Validator.committee(self) -> read Committee { @replica.committee }
 
 pub fn Validator.receive(edit self, from: Node, message: Message, now: Tick, edit outbox: Outbox) {
+  // It sends no endorsement, report or vote but through its pledges.
+  claim if (old self).stands_by(old outbox) { @stands_by(outbox) }
+
+  // A request that it should accept is endorsed at once.
+  claim if message is :request(request) and (old self).should_accept(request) {
+    outbox.envelopes.last() is some(reply)
+      and reply.to == from
+      and reply.message is :endorsement(endorsement)
+      and endorsement.statement.value == request.statement.value
+  }
+
+  // The season's decision opens the next one, in which no piece is frozen.
+  claim if message is :decision(decision)
+      and decision.statement.season == old @pledges.season
+      and decision.is_valid(@pledges.committee) {
+    @pledges.season == old @pledges.season + 1
+      and @pledges.is_open()
+      and every version: Version { @pledges.endorsed.holder(version) is none }
+  }
+
   match message {
     :request(request) => @on_request(from, request, edit outbox)
     :report(report) => @on_report(report, edit outbox)
@@ -55,6 +112,8 @@ pub fn Validator.receive(edit self, from: Node, message: Message, now: Tick, edi
 }
 
 pub fn Validator.tick(edit self, now: Tick, edit outbox: Outbox) {
+  claim if (old self).stands_by(old outbox) { @stands_by(outbox) }
+
   @replica.tick(now, edit outbox)
   if @pledges.is_open() {
     if now >= @opened_at + season_length { @enter_round(1, edit outbox) }
@@ -139,6 +198,8 @@ fn Validator.on_vote(edit self, vote: Signed<Vote>, now: Tick, edit outbox: Outb
 }
 
 fn Validator.announce(edit self, take statement: Message, edit outbox: Outbox) {
+  proved require is_on_record(@pledges, statement)
+
   outbox.broadcast(@committee(), statement)
   @round.statements.push(statement)
 }
