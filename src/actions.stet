@@ -25,10 +25,12 @@ pub type Inputs = List<Version> where it.size > 0
 // checkpoint dropped, and freeze the same piece again.
 pub data Action { season: Size, player: PlayerId, move: Move, inputs: Inputs }
 
-// True if these are different actions that want the same version of a piece.
-pub spec fn conflict(a: Action, b: Action) -> Bool {
-  a != b and any input in a.inputs { b.inputs.has(input) }
+// True if these actions want the same version of a piece.
+pub spec fn overlap(a: Action, b: Action) -> Bool {
+  any input in a.inputs { b.inputs.has(input) }
 }
+
+pub spec fn conflict(a: Action, b: Action) -> Bool { a != b and overlap(a, b) }
 
 // Actions of which no two conflict. A validator's endorsements are one such set, and the final
 // actions in a ledger are another.

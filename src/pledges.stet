@@ -1,6 +1,6 @@
 // What an honest validator may sign. Safety rests on these rules alone, and not on when messages
 // arrive or timers fire. The validator's key is here and nowhere else.
-import ./actions { Action, ActionSet, Version, conflict }
+import ./actions { Action, ActionSet, Version, conflict, overlap }
 import ./checkpoints { Proposal, Report, Vote }
 import ./committee { Committee }
 import ./ledger { Ledger }
@@ -20,9 +20,24 @@ pub type Pledges {
   pub readonly endorsements: ProofOnly<List<Action>> = proof_only([]),
   pub readonly reports: ProofOnly<List<Report>> = proof_only([]),
   pub readonly ballots: ProofOnly<List<Ballot>> = proof_only([]),
+  // What ended each earlier season.
+  pub readonly decisions: ProofOnly<List<Certificate<Vote>>> = proof_only([]),
 }
+  // It has left each earlier season on a quorum's votes.
+  claim @decisions.size == @season - 1
+  claim every at, decision in @decisions {
+    decision.statement.season == at + 1 and decision.is_valid(@committee)
+  }
+  // It never endorses an action on a version that an earlier season's checkpoint consumed.
+  claim every action in @endorsements {
+    every decision in @decisions {
+      if decision.statement.season < action.season {
+        every kept in decision.statement.checkpoint.kept { not overlap(kept, action) }
+      }
+    }
+  }
   // It holds on to all of this season's endorsements, and to none from before.
-  claim every action in @endorsements { action.season <= @season }
+  claim every action in @endorsements { 1 <= action.season <= @season }
   claim lists_endorsements(@endorsed, @endorsements, @season)
   // It never endorses two actions on one version in the same season.
   claim every a in @endorsements {
@@ -105,6 +120,11 @@ pub fn Pledges.is_open(self) -> Bool { @round == 0 }
 // Endorses a player's request. Asking again gets the same answer while the season is open and the
 // action hasn't been applied.
 pub fn Pledges.endorse(edit self, request: Signed<Action>, ledger: Ledger) -> Signed<Action>? {
+  // The ledger has applied every earlier checkpoint.
+  proved require every decision in @decisions {
+    every kept in decision.statement.checkpoint.kept { ledger.applied.has(kept) }
+  }
+
   spec action = request.statement.value
 
   // Only the owner's own request is endorsed, and only for versions that haven't been consumed.
@@ -199,6 +219,7 @@ pub fn Pledges.open_next_season(edit self, decision: Certificate<Vote>) {
   claim @season == old @season + 1 and @is_open()
   claim every version: Version { @endorsed.holder(version) is none }
 
+  @decisions = proof_only(@decisions + [decision])
   @season = decision.statement.season + 1
   @endorsed = ActionSet.new()
   @round = 0

@@ -1,4 +1,4 @@
-// Proofs about a whole committee. Nothing here runs.
+// Proofs about a whole committee, one season at a time. Nothing here runs.
 //
 // They're about any moment, in any order of events, since they rely only on what `Pledges` keeps
 // true. A liar has no `Pledges`, and is taken to have signed everything.
@@ -16,13 +16,22 @@ pub data World { committee: Committee, honest: Map<ValidatorId, Pledges> }
 spec fn World.lies(self, member: ValidatorId) -> Bool { not @honest.has(member) }
 
 // What the proofs assume: there are few enough liars, everyone has the same committee, and nobody
-// can forge an honest validator's report. A liar may replay one from any season.
+// can forge an honest validator's report or vote. A liar may replay one from any season.
 pub spec fn World.meets_assumptions(self) -> Bool {
   @committee.members.count(member => @lies(member)) <= @committee.max_liars()
     and every _, pledges in @honest {
       identical(pledges.committee, @committee)
-        and every ballot in pledges.ballots { @has_real_reports(ballot) }
+        and (every ballot in pledges.ballots { @has_real_reports(ballot) })
+        and every decision in pledges.decisions { @has_real_votes(decision) }
     }
+}
+
+pub spec fn World.has_real_votes(self, certificate: Certificate<Vote>) -> Bool {
+  every signer in certificate.signers { @votes_for(signer, certificate.statement.value) }
+}
+
+pub spec fn World.has_real_endorsements(self, certificate: Certificate<Action>) -> Bool {
+  every signer in certificate.signers { @endorses(signer, certificate.statement.value) }
 }
 
 spec fn World.has_real_reports(self, ballot: Ballot) -> Bool {
@@ -73,20 +82,30 @@ pub spec fn World.is_sound(self, season: Size, checkpoint: Checkpoint) -> Bool {
 // Nodes act on certificates. If its signatures are real, a valid one shows that an action is final.
 pub proof fn certified_action_is_final(world: World, certificate: Certificate<Action>) {
   require certificate.is_valid(world.committee)
-  require every signer in certificate.signers {
-    world.endorses(signer, certificate.statement.value)
-  }
+  require world.has_real_endorsements(certificate)
 
   claim world.is_final(certificate.statement.value)
 }
 
 pub proof fn certified_vote_is_decided(world: World, certificate: Certificate<Vote>) {
   require certificate.is_valid(world.committee)
-  require every signer in certificate.signers {
-    world.votes_for(signer, certificate.statement.value)
-  }
+  require world.has_real_votes(certificate)
 
   claim world.is_decided(certificate.statement.value)
+}
+
+// The liars can't make an action final by themselves.
+pub proof fn final_action_has_honest_endorser(world: World, action: Action) {
+  require world.meets_assumptions(), world.is_final(action)
+
+  claim any _, pledges in world.honest { pledges.endorsements.has(action) }
+
+  quorums_overlap(
+    world.committee,
+    member => world.endorses(member, action),
+    member => world.endorses(member, action),
+    member => world.lies(member),
+  )
 }
 
 // Two final actions in a season never consume the same version of a piece.

@@ -35,6 +35,7 @@ pub type Validator {
 }
   // A season's endorsements lapse just when its checkpoint has been applied.
   claim @pledges.season == @replica.season() and identical(@pledges.committee, @replica.committee)
+  claim identical(@pledges.decisions, @replica.decisions)
   // What it repeats is on record too.
   claim every statement in @round.statements { is_on_record(@pledges, statement) }
   // It never starts its pledges or its replica afresh.
