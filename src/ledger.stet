@@ -34,7 +34,7 @@ pub type Ledger {
 
 // The version that has to be consumed to make this one. There's only one, which is why no version
 // is ever made twice.
-spec fn source_of(version: Version) -> Version? {
+pub spec fn source_of(version: Version) -> Version? {
   if version.number > 1 { return Version { ..version, number: version.number - 1 } }
   if version.number == 0 or version.piece.is_forge() { return none }
   Version { piece: PieceId { ..version.piece, serial: 0 }, number: version.piece.serial }

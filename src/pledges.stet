@@ -20,6 +20,8 @@ pub type Pledges {
   pub readonly endorsements: ProofOnly<List<Action>> = proof_only([]),
   pub readonly reports: ProofOnly<List<Report>> = proof_only([]),
   pub readonly ballots: ProofOnly<List<Ballot>> = proof_only([]),
+  // The requests that it endorsed, as their senders signed them.
+  pub readonly requests: ProofOnly<List<Signed<Action>>> = proof_only([]),
   // What ended each earlier season.
   pub readonly decisions: ProofOnly<List<Certificate<Vote>>> = proof_only([]),
 }
@@ -36,6 +38,8 @@ pub type Pledges {
       }
     }
   }
+  // It only endorses what the action's own player has asked for.
+  claim every action in @endorsements { is_requested(@requests, action) }
   // It holds on to all of this season's endorsements, and to none from before.
   claim every action in @endorsements { 1 <= action.season <= @season }
   claim lists_endorsements(@endorsed, @endorsements, @season)
@@ -68,6 +72,12 @@ pub type Pledges {
   }
   // Nothing that was signed is ever taken off the record.
   claim every method { @continues(old self) }
+
+pub spec fn is_requested(requests: [Signed<Action>], action: Action) -> Bool {
+  any request in requests {
+    request.statement.value == action and request.signer == :player(action.player)
+  }
+}
 
 pub spec fn lists_endorsements(set: ActionSet, endorsements: [Action], season: Size) -> Bool {
   every action: Action {
@@ -159,6 +169,7 @@ pub fn Pledges.endorse(edit self, request: Signed<Action>, ledger: Ledger) -> Si
   if request.signer != :player(wanted.player) or ledger.refusal(wanted) is not none { return none }
   if not @endorsed.add(wanted) { return none }
 
+  @requests = proof_only(@requests + [request])
   @endorsements = proof_only(@endorsements + [wanted])
   @key.sign(wanted)
 }
