@@ -106,6 +106,10 @@ fn Campaign.is_over(self) -> Bool {
 }
 
 pub fn Campaign.honest_members(self) -> List<ValidatorId> {
+  claim every member: ValidatorId {
+    result.has(member) == (member < @committee.members.size and member != @liar_seat)
+  }
+
   @committee.members.filter(member => member != @liar_seat)
 }
 
@@ -173,6 +177,13 @@ pub fn Campaign.freezes(self) -> List<Freeze> {
 }
 
 pub fn Campaign.evidence(self) -> Evidence {
+  // The audit gets all that was sent, and each honest validator's own ending.
+  claim identical(result.sightings, @wiretap.sightings) and result.player_count == @settings.players
+  claim result.endings.size == @honest_members().size
+  claim every at, member in @honest_members() {
+    identical(result.endings[at], ending_of(@validators[member].replica, @settings.seasons))
+  }
+
   endings =
     @honest_members().map(member => ending_of(@validators[member].replica, @settings.seasons))
   Evidence { player_count: @settings.players, sightings: @wiretap.sightings, endings }

@@ -69,3 +69,25 @@ test "a frozen piece is freed, and is used in a later season" {
     campaign.ledger().applied.holder(version) is some(action) and action.season > freeze.season
   }))
 }
+
+test "the audit notices any one honest validator that ended differently" {
+  settings = Settings { seasons: 2, players: 2 }
+  var campaign = play(settings)
+  odd_one = each(0..6)
+  campaign.validators[odd_one] = play(Settings { ..settings, seed: 2 }).validators[odd_one]
+
+  found = violations(campaign.evidence())
+  if odd_one == campaign.liar_seat {
+    expect found == []
+  } else {
+    expect found.has(:disagreement) and found.has(:wrong_pieces)
+  }
+}
+
+test "the audit gets every season's checkpoint" {
+  campaign = play(Settings { seasons: 3, players: 2 })
+  checkpoints = campaign.decisions().map(decision => copy decision.statement.checkpoint)
+  expect checkpoints.size == 3
+  expect campaign.evidence().endings.map(ending => copy ending.checkpoints)
+    == List.filled(5, checkpoints)
+}

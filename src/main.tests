@@ -1,5 +1,7 @@
 // These tests run the real main on a simulated machine.
 import server/scenarios { run_command }
+import ./samples { ann, bo, forge, give }
+import ./wiretap { Sighting }
 
 fn with_tool(scene: fn()) { scenarios.run(main, autostart: false, scene) }
 
@@ -44,5 +46,24 @@ test "with no cheaters, nothing freezes" with scenarios {
     printed = run_command("--cheaters 0 --no-liar --seasons 1").stdout
     expect printed.contains("\nCheaters: none\nLiar: none\n")
     expect printed.ends_with("\nNo freezes\n\nAudit passed\n")
+  })
+}
+
+// The command, but with evidence that a second final action spent Ann's first forge.
+fn main_with_double_spend() -> u8 {
+  played = campaign.play(Settings { seasons: 1, players: 2 })
+  var evidence = played.evidence()
+  evidence.sightings[give(ann, [forge(ann)], bo)] = Sighting { is_requested: true, final_at: 1 }
+  conclude(played, evidence)
+}
+
+test "a failed audit prints each violation, and exits with 1" with scenarios {
+  scenarios.run(main_with_double_spend, autostart: false, () => {
+    printed = run_command("")
+    expect printed.exit_code == 1 and not printed.stdout.contains("Audit passed")
+    expect printed.stdout.lines().last_items(2) == [
+      "Audit FAILED: a version of a piece was consumed by two final actions",
+      "Audit FAILED: a checkpoint dropped a final action",
+    ]
   })
 }
