@@ -1,4 +1,4 @@
-import ./actions { Version }
+import ./actions { Action, Version }
 import ./audit { violations }
 
 test "honest players make every kind of move, and the audit passes" {
@@ -90,4 +90,47 @@ test "the audit gets every season's checkpoint" {
   expect checkpoints.size == 3
   expect campaign.evidence().endings.map(ending => copy ending.checkpoints)
     == List.filled(5, checkpoints)
+}
+
+// Returns what the next step will deliver.
+fn Campaign.next_arrivals(self) -> List<Envelope> {
+  var network = copy @network
+  network.arrivals(@now + 1)
+}
+
+test "the liar's lies reach the other nodes in every season" {
+  lie = each(Lie.all)
+  var campaign = Campaign.new(Settings { seasons: 4, cheaters: 4, liar: lie })
+  liar: Node = :validator(campaign.liar_seat else panic("there's a liar"))
+  var stories = Map<Size, Set<List<Action>>>(), endorsed = Set<Action>(), heard_count = 0
+  while not campaign.is_over() {
+    for envelope in campaign.next_arrivals().filter(envelope => envelope.from == liar) {
+      heard_count += 1
+      match envelope.message {
+        :report(report) => {
+          stories.get_or_insert(report.statement.season, Set())
+            .add(report.statement.endorsed.list())
+        }
+        :endorsement(endorsement) => endorsed.add(endorsement.statement.value)
+        else => {}
+      }
+    }
+
+    campaign.step()
+  }
+
+  expect (heard_count == 0) == (lie is :silent)
+  if lie is :silent { return }
+
+  for season in 1..=4 {
+    inputs = endorsed.keys()
+      .filter(action => action.season == season)
+      .flat_map(action => copy action.inputs)
+    expect Set.of(inputs).size < inputs.size
+    if lie is :denier {
+      expect stories[season].keys() is [story] and story.is_empty()
+    } else {
+      expect stories[season].size > 2
+    }
+  }
 }
