@@ -1,5 +1,8 @@
 import ./actions { Action, Version }
 import ./audit { violations }
+import ./checkpoints { Proposal, leader }
+import ./messages { Message }
+import ./signatures { SigningKey }
 
 test "honest players make every kind of move, and the audit passes" {
   campaign = play(Settings { seed: each(1..=5), cheaters: 0, no_liar: true, loss: each(0, 30) })
@@ -132,5 +135,71 @@ test "the liar's lies reach the other nodes in every season" {
     } else {
       expect stories[season].size > 2
     }
+  }
+}
+
+// A liar that says nothing new, but replays anyone's messages from any season so far.
+type Replayer {
+  key: SigningKey,
+  rng: random.Rng,
+  heard: List<Message> = [],
+  proposals: List<Proposal> = [],
+  led_count: Size = 0,  // how often it has shown an old proposal to a validator that it leads
+}
+
+fn Replayer.listen(edit self, message: Message) {
+  if message is :proposal(proposal) { @proposals.push(proposal.statement.value) }
+  @heard.push(message)
+}
+
+fn Replayer.attack(edit self, edit campaign: Campaign) {
+  from = @key.owner
+  for member in campaign.honest_members() {
+    to: Node = :validator(member)
+    if @rng.choice(@heard) is some(message) { campaign.deliver(Envelope { from, to, message }) }
+
+    (season, round) =
+      (campaign.validators[member].pledges.season, campaign.validators[member].pledges.round)
+    if from != :validator(leader(campaign.committee, season, round)) { continue }
+
+    // It signs an old proposal again, as it was and with this season on it.
+    stale = @proposals.first_where(proposal => proposal.season < season and proposal.round == round)
+      else continue
+    for proposal in [copy stale, Proposal { ..stale, season }] {
+      campaign.deliver(Envelope { from, to, message: :proposal(@key.sign(proposal)) })
+    }
+
+    @led_count += 1
+  }
+
+  if @rng.choice(@heard) is some(message) {
+    campaign.deliver(Envelope { from, to: :player(@rng.below(campaign.settings.players)), message })
+  }
+}
+
+test "a liar that replays earlier seasons wins no vote, and harms nobody" {
+  seed = each(1..=4)
+
+  // That's long enough for every validator to lead a first round after some other has.
+  var campaign = Campaign.new(Settings { seed, seasons: 8, players: 3, cheaters: 1, liar: :silent })
+  seat = campaign.liar_seat else panic("there's a liar")
+  var replayer = Replayer { key: issue_key(:validator(seat)), rng: random.new(seed) }
+  while not campaign.is_over() {
+    for envelope in campaign.next_arrivals() { replayer.listen(envelope.message) }
+    campaign.step()
+    replayer.attack(edit campaign)
+  }
+
+  expect replayer.led_count > 0
+  expect violations(campaign.evidence()) == []
+  for decision in campaign.decisions() {
+    vote = decision.statement
+    expect leader(campaign.committee, vote.season, vote.round) != seat
+    expect vote.checkpoint.kept.size > 0
+    expect vote.checkpoint.kept.all(action => action.season == vote.season)
+  }
+
+  for freeze in campaign.freezes() {
+    expect freeze.requests.all(request => campaign.settings.is_cheater(request.player))
   }
 }
