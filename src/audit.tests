@@ -1,4 +1,4 @@
-import ./samples { ann, bo, craft, forge, give }
+import ./samples { ann, bo, craft, forge, give, piece }
 
 const gift = give(ann, [forge(ann)], bo)
 const final_sighting = Sighting { is_requested: true, final_at: 1 }
@@ -55,4 +55,59 @@ test "an action on someone else's piece is caught" {
   evidence.sightings = Map.of_pairs([(theft, final_sighting)])
   for edit ending in evidence.endings { ending.checkpoints = [Checkpoint { kept: [theft] }] }
   expect violations(evidence) == [:theft]
+}
+
+// Ann and Bo each craft in season 1. Season 2 keeps these actions, though none had a quorum.
+fn two_seasons(second: [Action]) -> Evidence {
+  first: List<Action> = [craft(ann), craft(bo)]
+  sightings = Map.of(first + second, action => (copy action, Sighting { is_requested: true }))
+  ending = Ending {
+    checkpoints: [Checkpoint { kept: first }, Checkpoint { kept: second }],
+    owners: Map.of_pairs([
+      (forge(ann, 3), bo),
+      (piece(ann, 1, 2), bo),
+      (forge(bo, 2), bo),
+      (piece(bo, 1), bo),
+    ]),
+  }
+
+  Evidence { player_count: 2, sightings, endings: [ending, ending] }
+}
+
+const bundle = give(ann, [forge(ann, 2), piece(ann, 1)], bo, season: 2)
+
+expect violations(two_seasons([bundle])) == []
+
+test "a double spend is caught on any input, across seasons, and if only checkpoints made it" {
+  rival = give(ann, [each(forge(ann), forge(ann, 2), piece(ann, 1))], bo, season: 2)
+  expect violations(two_seasons([bundle, rival])).has(:double_spend)
+}
+
+test "a piece with the wrong owner is caught" {
+  var evidence = two_seasons([bundle])
+  evidence.endings[each(0, 1)].owners[piece(ann, 1, 2)] = ann
+  expect violations(evidence) == [:wrong_pieces]
+}
+
+test "a difference in any one season's checkpoint is caught" {
+  var evidence = two_seasons([bundle])
+  evidence.endings[1].checkpoints[each(0, 1)].kept.clear()
+  expect violations(evidence) == [:disagreement]
+}
+
+test "a final action that a later season dropped is caught" {
+  var evidence = two_seasons([bundle])
+  evidence.sightings[craft(bo, 2, season: 2)] = final_sighting
+  expect violations(evidence) == [:final_dropped]
+}
+
+test "a kept action that was never even sent is caught" {
+  var evidence = two_seasons([bundle])
+  evidence.sightings.swap_remove(bundle)
+  expect violations(evidence) == [:theft]
+}
+
+test "someone else's piece is caught among a player's own" {
+  theft = give(ann, [forge(ann, 2), piece(bo, 1)], bo, season: 2)
+  expect violations(two_seasons([theft])).has(:theft)
 }
