@@ -175,6 +175,13 @@ pub fn Ledger.apply(edit self, action: Action) {
     }
   }
 
+  // No action names a piece twice, which would use one version twice over.
+  claim if succeeds {
+    every i in 0..action.inputs.size {
+      every j in 0..i { action.inputs[i].piece != action.inputs[j].piece }
+    }
+  }
+
   // Only its owner can consume a version, and only once.
   claim if succeeds {
     every input in action.inputs { (old self).is_held_by(input, action.player) }

@@ -30,6 +30,7 @@ test "each kind of bad action is refused" {
     combine(ann, [piece(ann, 1)]),
     combine(ann, [piece(ann, 1), piece(ann, 1)]),
     combine(ann, [piece(ann, 1), forge(ann, 3)]),
+    give(ann, [piece(ann, 1), piece(ann, 2), piece(ann, 1)], bo),
     give(ann, [piece(ann, 1)], ann),
     give(ann, [piece(ann, 1)], 3),
     Action { ..craft(ann), inputs: [piece(ann, 1)] },

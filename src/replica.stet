@@ -55,6 +55,10 @@ pub spec fn Replica.continues(self, earlier: Replica) -> Bool {
     }
 }
 
+pub spec fn Replica.accepts(self, certificate: Certificate<Action>) -> Bool {
+  certificate.statement.season == @season() and certificate.is_valid(@committee)
+}
+
 // True if the action is applied, or will be when its inputs are known.
 pub spec fn Replica.knows(self, action: Action) -> Bool {
   @ledger.applied.has(action) or has_certificate(@waiting, action)
@@ -69,6 +73,10 @@ pub fn Replica.season(self) -> Size { @decisions.size + 1 }
 
 // Handles the messages that every node treats alike, and ignores the rest.
 pub fn Replica.receive(edit self, from: Node, message: Message, edit outbox: Outbox) {
+  claim if message is :final(certificate) and (old self).accepts(certificate) {
+    @knows(certificate.statement.value)
+  }
+
   match message {
     :final(certificate) => {
       @add_final(certificate)
@@ -107,8 +115,7 @@ fn Replica.ask_for_missing(self, peer: Node, edit outbox: Outbox) {
 // Applies a final action as soon as its inputs are known. One from another season is ignored, since
 // that season's checkpoint has it.
 pub fn Replica.add_final(edit self, certificate: Certificate<Action>) {
-  spec counts =
-    certificate.statement.season == (old self).season() and certificate.is_valid(old @committee)
+  spec counts = (old self).accepts(certificate)
 
   // A certificate that counts adds its own action and no other, and loses none that was waiting.
   claim every other: Action {

@@ -92,6 +92,11 @@ pub fn Validator.receive(edit self, from: Node, message: Message, now: Tick, edi
       and endorsement.statement.value == request.statement.value
   }
 
+  // A valid certificate for this season is never ignored.
+  claim if message is :final(certificate) and (old @replica).accepts(certificate) {
+    @replica.knows(certificate.statement.value)
+  }
+
   // The season's decision opens the next one, in which no piece is frozen.
   claim if message is :decision(decision)
       and decision.statement.season == old @pledges.season
