@@ -29,3 +29,12 @@ test "a request that ran out of time isn't a freeze, whatever else the liar endo
 test "requests in different seasons don't conflict" {
   expect freezes_after([(to_bo, [0, 1]), (Action { ..to_cy, season: 2 }, [2, 3])]) == []
 }
+
+test "a piece isn't frozen while a quorum could still endorse a new action on it" {
+  sightings = Map.of_pairs([
+    (to_bo, Sighting { endorsers: Set.of([0, 1, 2, 3, 4]) }),
+    (both, Sighting { endorsers: Set.of([5]) }),
+  ])
+
+  expect Endorsements { sightings, honest: [0, 1, 2, 3, 4, 5], quorum: 5 }.freezes() == []
+}
