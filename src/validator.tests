@@ -130,6 +130,38 @@ test "one validator can't close the season early, but two can" {
   expect bench.validators[0].pledges.round == 3
 }
 
+test "a late copy of an earlier report doesn't displace a later one" {
+  var bench = Bench.new()
+  for (member, round) in [(1, 3), (1, 1), (2, 3)] {
+    _ = bench.tell(0, :report(report_by(member, round)))
+  }
+
+  expect bench.validators[0].pledges.round == 3
+}
+
+test "a late copy of an earlier vote doesn't displace a later one" {
+  var bench = Bench.new()
+  for (member, round) in [(1, 2), (1, 1), (2, 2), (3, 2), (4, 2), (5, 2)] {
+    expect bench.validators[0].replica.season() == 1
+    vote = issue_key(:validator(member)).sign(Vote { ..keeping([]), round })
+    _ = bench.tell(0, :vote(vote))
+  }
+
+  expect bench.validators[0].replica.season() == 2
+}
+
+test "each round lasts longer than the last, and the season closes once votes get through" {
+  var bench = Bench.new()
+  bench.run(season_length + 10, envelope => envelope.message is :vote(_))
+  for round in 1..=4 {
+    expect bench.validators.all(validator => validator.pledges.round == round)
+    bench.run(round_timeout * round, envelope => envelope.message is :vote(_))
+  }
+
+  bench.run(30, _ => false)
+  expect bench.decision(everyone).round == 5
+}
+
 test "only the round's leader gets a vote" {
   var bench = Bench.new(), reports = Roll.new<Report>()
   for member in everyone {
