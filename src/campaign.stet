@@ -58,6 +58,21 @@ pub type Campaign {
   liar: Liar?,  // stands between the validator in its seat and the network
   players: List<Player>,
 }
+  // The safety proofs need one validator in each seat with the same committee, and few enough
+  // liars.
+  claim @validators.size == @committee.members.size and @committee.max_liars() >= 1
+  claim every member, validator in @validators {
+    validator.pledges.signer() == :validator(member)
+      and identical(validator.pledges.committee, @committee)
+  }
+  // They also need each validator's record to last: none is ever replaced or rolled back.
+  claim every method {
+    @liar_seat == old @liar_seat
+      and @validators.size == (old @validators).size
+      and every member, validator in @validators {
+        validator.pledges.continues((old @validators)[member].pledges)
+      }
+  }
 
 // Plays until every honest validator has closed the last season.
 pub fn play(settings: Settings) -> Campaign {
