@@ -7,7 +7,7 @@ import ./pledges { Pledges, is_requested }
 import ./replica { Replica }
 import ./safety {
   World, certified_action_is_final, certified_vote_is_decided, decided_checkpoint_is_sound,
-  decisions_agree, final_action_has_honest_endorser, final_actions_never_conflict,
+  decisions_agree, final_actions_never_conflict,
 }
 
 // An action counts if a quorum has endorsed it, or if a checkpoint kept it though it fell short.
@@ -78,7 +78,7 @@ pub proof fn no_version_is_consumed_twice(world: World, a: Action, b: Action) {
       }
     } by {
       checkpoint_keeps_all_that_counts(world, decision, a)
-      checkpoint_keeps_all_that_counts(world, decision, b)
+      checkpoint_keeps_all_that_counts(world, decision, b)  // Either may be the one that it keeps.
       decided_checkpoint_is_sound(world, decision)
     }
   }
@@ -126,7 +126,7 @@ pub proof fn nodes_agree_on_checkpoints(world: World, a: Replica, b: Replica, at
   claim a.decisions[at].statement.checkpoint == b.decisions[at].statement.checkpoint
 
   certified_vote_is_decided(world, a.decisions[at])
-  certified_vote_is_decided(world, b.decisions[at])
+  certified_vote_is_decided(world, b.decisions[at])  // Each node's is a real decision.
   decisions_agree(world, a.decisions[at].statement.value, b.decisions[at].statement.value)
 }
 
@@ -188,12 +188,12 @@ proof fn no_overlap_across_seasons(world: World, earlier: Action, later: Action)
   }
 }
 
-proof fn has_honest_endorser(world: World, action: Action) {
+// The liars can't make an action count by themselves.
+pub proof fn has_honest_endorser(world: World, action: Action) {
   require world.meets_assumptions(), counts(world, action)
 
   claim any _, pledges in world.honest { pledges.endorsements.has(action) }
 
-  if world.is_final(action) { final_action_has_honest_endorser(world, action) }
   prove every decision: Vote {
     if world.is_decided(decision) { world.is_sound(decision.season, decision.checkpoint) }
   } by {

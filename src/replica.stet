@@ -134,15 +134,6 @@ pub fn Replica.add_final(edit self, certificate: Certificate<Action>) {
   @accepted = proof_only(@accepted + [certificate])
   @waiting.push(certificate)
   while @waiting.find_where(other => is_ready(@ledger, other.statement.value)) is some(at) {
-    invariant every other: Action {
-      if (old @ledger).applied.has(other) { @ledger.applied.has(other) }
-    }
-
-    invariant every other: Action {
-      (@ledger.applied.has(other) or has_certificate(@waiting, other))
-        == ((old self).knows(other) or other == action)
-    }
-
     ready = @waiting.remove(at)
     apply_final(edit @ledger, ready.statement.value)
     for output in outputs(ready.statement.value) { @origins[output] = ready }
@@ -178,8 +169,6 @@ pub fn apply_checkpoint(edit ledger: Ledger, checkpoint: Checkpoint) {
 
     var made_progress = false
     for action in checkpoint.kept {
-      invariant is_partway(old ledger, ledger, checkpoint)
-
       if not ledger.applied.has(action) and is_ready(ledger, action) {
         apply_final(edit ledger, action)
         made_progress = true

@@ -94,20 +94,6 @@ pub proof fn certified_vote_is_decided(world: World, certificate: Certificate<Vo
   claim world.is_decided(certificate.statement.value)
 }
 
-// The liars can't make an action final by themselves.
-pub proof fn final_action_has_honest_endorser(world: World, action: Action) {
-  require world.meets_assumptions(), world.is_final(action)
-
-  claim any _, pledges in world.honest { pledges.endorsements.has(action) }
-
-  quorums_overlap(
-    world.committee,
-    member => world.endorses(member, action),
-    member => world.endorses(member, action),
-    member => world.lies(member),
-  )
-}
-
 // Two final actions in a season never consume the same version of a piece.
 pub proof fn final_actions_never_conflict(world: World, a: Action, b: Action) {
   require world.meets_assumptions(), world.is_final(a), world.is_final(b), a.season == b.season
