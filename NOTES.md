@@ -10,7 +10,8 @@
   final, and its pieces aren't freed.
 
 ## Rules that must always hold
-1. Nobody spends a piece twice: each version of a piece is consumed by at most one final action.
+1. Nobody spends a piece twice: each version of a piece is consumed by at most one final action, in
+   all of the seasons together.
 2. An action on several pieces consumes all of them or none.
 3. What's final stays final: a checkpoint keeps every final action, and frees only pieces that no
    such action consumed.

@@ -45,34 +45,65 @@ The numbers here are for six validators. In general, fewer than a fifth may lie.
    and has to repeat any checkpoint that may already have been decided.
 4. **The next season** starts with no endorsements, so whatever wasn't consumed is free.
 
-Start with src/pledges.stet, which has all that a validator may sign about pieces and checkpoints,
-and src/checkpoints.stet. The nodes are src/validator.stet and src/client.stet, and
+Start with src/pledges.stet, which has all that a validator may sign and holds its key, and
+src/checkpoints.stet. The nodes are src/validator.stet and src/client.stet, and
 src/campaign.stet runs them. Signatures are simulated by private types, with no cryptography.
 
 ## What's proved
-These hold within a season, for any size of committee, any order of messages and anything that
-fewer than a fifth of the validators do (src/safety.stet). They assume that signatures can't be
-forged, and that each honest validator keeps to the signing rules in src/pledges.stet.
+### For the whole campaign
+These hold for any number of seasons, any size of committee, any order of messages and anything that
+fewer than a fifth of the validators do, including replaying earlier seasons (src/guarantees.stet,
+which builds on src/safety.stet). An action *counts* if a quorum endorsed it, even if nobody
+published that, or if a checkpoint kept it.
 
-- No two actions with a quorum of endorsements use the same version of a piece.
-- The checkpoint keeps every action that has such a quorum, even one that nobody published. It keeps
-  no two that use the same version, and none that only liars endorsed.
-- No two different checkpoints get a quorum of votes.
+- No two actions that count use the same version of a piece, in one season or in different ones.
+- A checkpoint keeps exactly those of its season's actions that count. It never frees a version that
+  one of them consumed: no honest validator endorses a later season's action on it.
+- Nothing counts that only liars endorsed.
+- A validator's or a player's ledger has only actions that count, and has all of those from the
+  seasons that it has left.
+- No two nodes differ on a season's checkpoint, on which action consumed a version, or on who owns
+  one. A season never has two checkpoints with a quorum of votes.
+- A node consumes a version only by an action that its owner signed.
 
-These hold for each node:
+**Where these proofs stop.** They assume that signatures can't be forged: whatever bears a
+player's or an honest validator's name is something that they really signed, in some season. Private
+types and the limits in package.stet see to that, and no proof follows a signature across the
+network. They also assume that players know the real committee, and that the liars are few enough.
+The simulator's validators are proved to share one committee that can withstand a liar, but that its
+liar speaks for just one seat is only tested.
 
-- An action consumes all of its pieces or none, and a version that's consumed stays consumed by that
-  action.
-- The signing rules endorse only a request that its player signed, for unconsumed versions that the
-  node's ledger says are theirs. They refuse a fair one only if the season has closed or a rival
-  came first.
-- Applying a checkpoint adds no action to the ledger but those that it keeps. That they can all be
-  applied is checked on every call.
+### For each node
+- Whatever a validator receives, and whenever its clock ticks, it sends an endorsement, a report or
+  a vote only if its pledges signed and recorded it. The record is never dropped or rolled back.
+- It votes at most once in a round, and only on a quorum of reports from that season and round.
+- Its endorsements lapse only when it has applied their season's checkpoint, with a quorum's votes.
+  When it's sent that decision, the next season opens with nothing frozen.
+- It endorses a player's legal request for this season, on pieces that its ledger says are theirs,
+  unless the season has closed or a rival came first.
+- An action consumes all of its pieces or none, and names none twice. Its inputs leave play. Its
+  outputs have never existed before, and have the owner and strength that the rules give them. Every
+  other piece stays as it was, and a version that's consumed stays consumed by that action.
+- A certificate is made for the very statement that its signers signed. When a validator is sent a
+  valid one for this season's action, it applies it, or holds it only while an input is unknown.
+
+### For the audit
+It's given the wiretap's record, and an ending from each honest validator's own replica. A run exits
+with 0 only if the audit found nothing. What goes into an ending, what the audit looks for and the
+lines that report it are only tested.
+
+## What's checked at run time
+- That a node can apply each certified action and each checkpoint: the moves are legal in its
+  ledger, and a checkpoint has the actions that made its actions' inputs. It would panic otherwise.
+- The audit checks the first five rules in NOTES.md at the end of every run.
 
 ## What's only tested
-- That the validator keeps to the signing rules, and that the guarantees carry over from one season
-  to the next. The audit checks the first five rules in NOTES.md at the end of every run.
-- That every season closes, that freed pieces can be used again, and that nobody can freeze an
+- That every season closes, that freed pieces do get used again, and that nobody can freeze an
   honest player's pieces.
-- Who owns what a move makes, and its strength.
-- Finding the freezes, and all that's printed.
+- Which moves are legal, beyond the owner's rights and naming no piece twice.
+- That a player's client gathers endorsements and publishes its certificates, and that a node
+  fetches the ones that it missed.
+- That the liar and the cheaters keep misbehaving in later seasons. The tests also have a liar of
+  their own, which replays earlier seasons' messages and signs their proposals again.
+- The network, the wiretap, finding the freezes, and all that's printed. test/histories.sh works out
+  the owners, the strengths and each freeze's outcome again from the printed rows.
