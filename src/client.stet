@@ -47,6 +47,11 @@ pub fn Client.request_once(self, take action: Action, edit outbox: Outbox) {
 }
 
 pub fn Client.receive(edit self, from: Node, message: Message, edit outbox: Outbox) {
+  // An endorsement may complete a certificate, which goes to the validators and a gift's new owner.
+  // Anything else gets at most one answer.
+  claim outbox.size() - (old outbox).size()
+    <= if message is :endorsement(_) { @replica.committee.members.size + 1 } else { 1 }
+
   if message is :endorsement(endorsement) {
     @on_endorsement(endorsement, edit outbox)
   } else {

@@ -28,11 +28,15 @@ pub type Outbox { pub readonly sender: Node, pub readonly envelopes: List<Envelo
 
 pub fn Outbox.new(sender: Node) -> Outbox { Outbox { sender } }
 
+pub spec fn Outbox.size(self) -> Size { @envelopes.size }
+
 pub fn Outbox.send(edit self, to: Node, take message: Message) {
   @envelopes.push(Envelope { from: @sender, to, message })
 }
 
 // Sends to every validator. If the sender is one, it gets a copy too.
 pub fn Outbox.broadcast(edit self, committee: Committee, message: Message) {
+  claim @size() == (old self).size() + committee.members.size
+
   for member in committee.members { @send(:validator(member), message) }
 }

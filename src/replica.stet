@@ -77,6 +77,9 @@ pub fn Replica.receive(edit self, from: Node, message: Message, edit outbox: Out
     @knows(certificate.statement.value)
   }
 
+  // An answer is a message too, so with more than one, two nodes could flood the network.
+  claim outbox.size() <= (old outbox).size() + 1
+
   match message {
     :final(certificate) => {
       @add_final(certificate)

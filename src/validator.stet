@@ -84,6 +84,14 @@ pub fn Validator.receive(edit self, from: Node, message: Message, now: Tick, edi
   // It sends no endorsement, report or vote but through its pledges.
   claim if (old self).stands_by(old outbox) { @stands_by(outbox) }
 
+  // A step toward agreement leads to at most one broadcast, and anything else to one answer.
+  claim outbox.size() - (old outbox).size()
+    <= if message is :report(_) | :proposal(_) | :vote(_) | :decision(_) {
+      @replica.committee.members.size
+    } else {
+      1
+    }
+
   // A request that it should accept is endorsed at once.
   claim if message is :request(request) and (old self).should_accept(request) {
     outbox.envelopes.last() is some(reply)
