@@ -11,7 +11,7 @@ pub type Replica {
   pub readonly committee: Committee,
   pub readonly ledger: Ledger,
   pub readonly decisions: List<Certificate<Vote>> = [],  // one for each season that has ended
-  // This season's certificates, by the versions that they made, for nodes that missed them.
+  // This season's certificates, by the versions that they make, for nodes that missed them.
   origins: Map<Version, Certificate<Action>> = Map(),
   // Certificates that arrived before the ones that make their inputs.
   waiting: List<Certificate<Action>> = [],
@@ -83,7 +83,7 @@ pub fn Replica.receive(edit self, from: Node, message: Message, edit outbox: Out
   match message {
     :final(certificate) => {
       @add_final(certificate)
-      @ask_for_missing(from, edit outbox)
+      @ask_for_missing_input(from, certificate.statement.value, edit outbox)
     }
     :decision(certificate) => @add_decision(certificate)
     :want_origin(version) => if @origins.get(version) is some(certificate) {
@@ -98,20 +98,31 @@ pub fn Replica.receive(edit self, from: Node, message: Message, edit outbox: Out
 
 // Asks each validator in turn for whatever this node may have missed.
 pub fn Replica.tick(self, now: Tick, edit outbox: Outbox) {
+  claim only_asks(old outbox, outbox)
+
   if now % resend_interval != 0 { return }
 
   peer: Node = :validator(now / resend_interval % @committee.members.size)
   outbox.send(peer, :want_decision(@season()))
-  @ask_for_missing(peer, edit outbox)
+  for certificate in @waiting {
+    @ask_for_missing_input(peer, certificate.statement.value, edit outbox)
+  }
 }
 
-fn Replica.ask_for_missing(self, peer: Node, edit outbox: Outbox) {
-  on_hand = @waiting.flat_map(certificate => outputs(certificate.statement.value))
-  for certificate in @waiting {
-    if @ledger.refusal(certificate.statement.value) is some(:unknown(input))
-        and not on_hand.has(input) {
-      outbox.send(peer, :want_origin(input))
-    }
+// True if all that's been added to the outbox is questions.
+pub spec fn only_asks(before: Outbox, after: Outbox) -> Bool {
+  every at, envelope in after.envelopes {
+    envelope.message is :want_origin(_) | :want_decision(_)
+      or (at < before.size() and identical(envelope, before.envelopes[at]))
+  }
+}
+
+// Asks for the certificate that this action is waiting on, unless that's here and waiting too.
+fn Replica.ask_for_missing_input(self, peer: Node, action: Action, edit outbox: Outbox) {
+  if action.season == @season()
+      and @ledger.refusal(action) is some(:unknown(input))
+      and not @origins.has(input) {
+    outbox.send(peer, :want_origin(input))
   }
 }
 
@@ -135,11 +146,11 @@ pub fn Replica.add_final(edit self, certificate: Certificate<Action>) {
   }
 
   @accepted = proof_only(@accepted + [certificate])
+  for output in outputs(action) { @origins[output] = certificate }
   @waiting.push(certificate)
   while @waiting.find_where(other => is_ready(@ledger, other.statement.value)) is some(at) {
     ready = @waiting.remove(at)
     apply_final(edit @ledger, ready.statement.value)
-    for output in outputs(ready.statement.value) { @origins[output] = ready }
   }
 }
 

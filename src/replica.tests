@@ -25,6 +25,23 @@ test "certificates that arrive backward are fetched, applied and then served" {
     and served.statement.value == gift
 }
 
+test "a certificate's sender is asked only about that one, and a tick asks about them all" {
+  var replica = new_replica()
+  for player in [ann, bo] {
+    expect replica.hear(:final(certified(craft(player, 2)))) is [:want_origin(missing)]
+      and missing == forge(player, 2)
+  }
+
+  // What this one lacks is already waiting here.
+  expect replica.hear(:final(certified(gift))).is_empty()
+
+  var outbox = Outbox.new(:player(bo))
+  replica.tick(resend_interval, edit outbox)
+  expect outbox.envelopes.map(envelope => envelope.message)
+      is [:want_decision(1), :want_origin(first), :want_origin(second)]
+    and [first, second] == [forge(ann, 2), forge(bo, 2)]
+}
+
 test "too few signatures, or another season's, change nothing" {
   var replica = new_replica()
   _ = replica.hear(:final(certified(craft(ann), 4)))
