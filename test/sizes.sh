@@ -10,3 +10,4 @@ try() {
 }
 
 try --players 1000 --loss 30 --seasons 1
+try --validators 400 --seasons 2
