@@ -27,6 +27,8 @@ pub fn Roll.new<T: Owned>() -> Roll<T> {
   Roll { statements: Map() }
 }
 
+pub fn Roll.size(self) -> Size { @statements.size }
+
 pub fn Roll.get(self, validator: ValidatorId) -> read T? { (try @statements.get(validator)).value }
 
 // Replaces the signer's earlier statement. A player's signature counts for nothing here.

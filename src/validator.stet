@@ -167,9 +167,12 @@ fn Validator.on_report(edit self, report: Signed<Report>, edit outbox: Outbox) {
   @reports.put(report)
 
   // Follow the others once there are too many for them all to be liars.
+  max_liars = @committee().max_liars()
+  if @count_at_round(@pledges.round + 1) <= max_liars { return }
+
+  // Join the latest round that an honest validator must have reached.
   rounds = @committee().members.filter_map(member => @reports.get(member)?.round)
-  joinable = rounds.filter(round => @count_at_round(round) > @committee().max_liars())
-  if joinable.max() is some(round) and round > @pledges.round { @enter_round(round, edit outbox) }
+  @enter_round(rounds.sorted().reversed()[max_liars], edit outbox)
 }
 
 // How many validators have reported this round or a later one.
@@ -206,6 +209,8 @@ fn Validator.on_vote(edit self, vote: Signed<Vote>, now: Tick, edit outbox: Outb
   if @votes.get(sender) is some(known) and known.round >= vote.statement.round { return }
   @votes.put(vote)
 
+  // Comparing the votes' checkpoints is slow, so wait until there could be a quorum.
+  if @votes.size() < @committee().quorum() { return }
   if @votes.certify(@committee(), vote.statement.value) is some(decision) {
     @on_decision(decision, now, edit outbox)
   }

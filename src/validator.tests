@@ -130,6 +130,28 @@ test "one validator can't close the season early, but two can" {
   expect bench.validators[0].pledges.round == 3
 }
 
+type Seat = Int where 0 <= it <= 11
+type EarlyRound = Int where 1 <= it <= 6
+
+// Eleven validators can have two liars, and seat 11 is an outsider's.
+test "a validator is in the latest round that three of eleven have reported" (
+  reports: List<(Seat, EarlyRound)>,
+) {
+  var validator = Validator.new(issue_key(:validator(0)), Committee.new(11), 2)
+  var outbox = Outbox.new(:validator(0))
+  for at, (member, round) in reports {
+    validator.receive(:validator(member), :report(report_by(member, round)), 0, edit outbox)
+
+    var expected = 0
+    for candidate in 1..=6 {
+      reached = reports[..at + 1].filter(((seat, reported)) => seat < 11 and reported >= candidate)
+      if Set.of(reached.map(report => report.0)).size >= 3 { expected = candidate }
+    }
+
+    expect validator.pledges.round == expected
+  }
+}
+
 test "a late copy of an earlier report doesn't displace a later one" {
   var bench = Bench.new()
   for (member, round) in [(1, 3), (1, 1), (2, 3)] {
