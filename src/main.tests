@@ -14,6 +14,16 @@ test "a small campaign prints its histories and its freeze" with scenarios {
   })
 }
 
+// The liar, V4, gives the fifth endorsement at tick 268, when season 2 is well under way.
+test "a freeze is printed even if a quorum forms after its checkpoint" with scenarios {
+  with_tool(() => {
+    printed = run_command("--seed 4057 --seasons 2 --cheaters 4").stdout
+    expect printed.contains("season 1, checkpoint  Cy gives cy-4 v1 to Dee\n")
+    expect printed.contains("season 1: cy-4 v1 (consumed)")
+    expect printed.contains("kept     Cy gives cy-4 v1 to Dee, endorsed by V1 V2 V5 V6\n")
+  })
+}
+
 test "a seed repeats a run, and another seed doesn't" with scenarios {
   with_tool(() => {
     first = run_command("--seed 7 --seasons 1")
