@@ -1,6 +1,7 @@
 import ./actions { Action, Version }
 import ./audit { violations }
 import ./checkpoints { Proposal, leader }
+import ./chronicle { chronicle }
 import ./messages { Message }
 import ./signatures { SigningKey }
 
@@ -136,6 +137,34 @@ test "the liar's lies reach the other nodes in every season" {
       expect stories[season].size > 2
     }
   }
+}
+
+// What's printed, from the given heading on.
+fn Campaign.printed_from(self, heading: Str) -> Text {
+  printed = chronicle(self, violations(@evidence()))
+  printed.cut_text("\n{heading}\n").1 else panic("the heading is printed")
+}
+
+test "late messages change nothing that's printed about a season that has ended" (
+  seed: Int,
+  liar: Lie,
+  loss: Loss,
+) {
+  var campaign = Campaign.new(Settings { seed, seasons: 2, players: 3, cheaters: 3, liar, loss })
+  var heard = List<Envelope>()
+  while not campaign.is_over() {
+    heard.append(campaign.next_arrivals())
+    campaign.step()
+  }
+
+  before = campaign.printed_from("Pieces")
+  for envelope in heard {
+    for member in 0..campaign.settings.validators {
+      campaign.deliver(Envelope { ..envelope, to: :validator(member) })
+    }
+  }
+
+  expect campaign.printed_from("Pieces") == before
 }
 
 // A liar that says nothing new, but replays anyone's messages from any season so far.

@@ -123,8 +123,16 @@ check_freezes() {
   ' out
 }
 
+# Nothing is dated after a move of a later season.
+check_ticks() {
+  sed -n 's/.* season \([0-9]*\), tick \([0-9]*\) .*/\1 \2/p' out | sort -k1,1n -k2,2n | awk '
+    $2 < latest { print "season " $1 " has tick " $2 ", but an earlier one has " latest; exit 1 }
+    { latest = $2 }
+  '
+}
+
 try() {
-  "$PROGRAM" "$@" > out && check_histories && check_owners && check_freezes || {
+  "$PROGRAM" "$@" > out && check_histories && check_owners && check_freezes && check_ticks || {
     echo "failed with: $*"
     exit 1
   }
