@@ -31,8 +31,10 @@
   one that came too late, has to be made anew.
 - A season stays open for 200 ticks on each validator's own clock. It closes sooner on a validator
   that sees more validators closing it than could be liars.
-- A version counts as frozen once no action on it can reach a quorum without more help from the
-  liar. A request that merely ran out of time isn't a freeze.
+- A version counts as frozen if, as its season ends, no action on it could reach a quorum without
+  more help from the liar. A request that merely ran out of time isn't a freeze.
+- The histories and the freezes leave out an endorsement that's sent after its season's checkpoint
+  was first announced. The audit still counts it.
 - The last players are the cheaters. They send conflicting requests, hide final actions, replay spent
   versions, and try to move other players' pieces. They aren't punished.
 - The seed picks which validator lies. There's only one, however large the committee is.

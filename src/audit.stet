@@ -21,7 +21,7 @@ pub table Violation | message: Str {
 pub fn violations(evidence: Evidence) -> List<Violation> {
   checkpoints = evidence.endings[0].checkpoints
   kept = checkpoints.flat_map(checkpoint => copy checkpoint.kept)
-  endorsed = evidence.sightings.filter((_, sighting) => sighting.final_at is not none).keys()
+  endorsed = evidence.sightings.filter((_, sighting) => sighting.has_quorum()).keys()
   final = Set.of(kept + endorsed).keys()
   owners = owners_ever(evidence.player_count, kept)
 

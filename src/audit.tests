@@ -37,6 +37,12 @@ test "a final action that no checkpoint kept is caught" {
   expect violations(evidence) == [:final_dropped]
 }
 
+test "a quorum that formed after its checkpoint had to be kept too" {
+  var evidence = clean_run()
+  evidence.sightings[craft(ann)] = Sighting { is_requested: true, has_late_quorum: true }
+  expect violations(evidence) == [:double_spend, :final_dropped]
+}
+
 test "a validator with its own checkpoint is caught" {
   var evidence = clean_run()
   evidence.endings[1].checkpoints = [Checkpoint { kept: [] }]

@@ -48,7 +48,7 @@ test "every season closes and the audit passes, whatever the liar does" (
   for member in campaign.honest_members() {
     var used = Set<(Size, Version)>()
     for action, sighting in campaign.wiretap.sightings {
-      if not sighting.endorsers.has(member) { continue }
+      if not sighting.endorsers.has(member) and not sighting.late_endorsers.has(member) { continue }
       expect sighting.is_requested
       for input in action.inputs { expect used.add((action.season, input)) }
     }

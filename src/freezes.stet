@@ -1,4 +1,5 @@
-// Finds the pieces that conflicting requests froze, from the endorsements that were sent.
+// Finds the pieces that conflicting requests froze, from the endorsements that were sent before
+// each season ended.
 import ./actions { Action, Version }
 import ./committee { ValidatorId }
 import ./wiretap { Sighting }

@@ -6,12 +6,23 @@ import ./messages { Message, Tick }
 
 pub data Sighting {
   is_requested: Bool = false,  // by the player whom the action names
-  endorsers: Set<ValidatorId> = Set(),
-  final_at: Tick? = none,      // when a quorum had endorsed it
   is_published: Bool = false,  // whether anyone sent its certificate
+  // How it stood when its season's checkpoint settled it.
+  endorsers: Set<ValidatorId> = Set(),
+  final_at: Tick? = none,  // when a quorum had endorsed it
+  // The liar, or a validator that has fallen behind, may still endorse it after that.
+  late_endorsers: Set<ValidatorId> = Set(),
+  has_late_quorum: Bool = false,
 }
 
-pub type Wiretap { quorum: Size, pub readonly sightings: Map<Action, Sighting> = Map() }
+// True if a quorum has endorsed the action, however late.
+pub fn Sighting.has_quorum(self) -> Bool { @final_at is not none or @has_late_quorum }
+
+pub type Wiretap {
+  quorum: Size,
+  last_ended_season: Size = 0,  // A season has ended once anyone has sent its decision.
+  pub readonly sightings: Map<Action, Sighting> = Map(),
+}
 
 pub fn Wiretap.new(quorum: Size) -> Wiretap { Wiretap { quorum } }
 
@@ -21,13 +32,26 @@ pub fn Wiretap.observe(edit self, message: Message, now: Tick) {
       @sightings.get_or_insert(request.statement.value, Sighting {}).is_requested = true
     }
     :endorsement(endorsement) => if endorsement.signer is :validator(member) {
-      edit sighting = @sightings.get_or_insert(endorsement.statement.value, Sighting {})
-      if sighting.endorsers.add(member) and sighting.endorsers.size == @quorum {
-        sighting.final_at = now
-      }
+      @observe_endorsement(endorsement.statement.value, member, now)
     }
     :final(certificate) =>
       @sightings.get_or_insert(certificate.statement.value, Sighting {}).is_published = true
-    :report(_) | :proposal(_) | :vote(_) | :decision(_) | :want_origin(_) | :want_decision(_) => {}
+    :decision(decision) => @last_ended_season = max(@last_ended_season, decision.statement.season)
+    :report(_) | :proposal(_) | :vote(_) | :want_origin(_) | :want_decision(_) => {}
+  }
+}
+
+fn Wiretap.observe_endorsement(edit self, action: Action, member: ValidatorId, now: Tick) {
+  edit sighting = @sightings.get_or_insert(action, Sighting {})
+  if sighting.endorsers.has(member) { return }
+
+  if action.season > @last_ended_season {
+    sighting.endorsers.add(member)
+    if sighting.endorsers.size == @quorum { sighting.final_at = now }
+  } else {
+    sighting.late_endorsers.add(member)
+    if sighting.endorsers.size + sighting.late_endorsers.size == @quorum {
+      sighting.has_late_quorum = true
+    }
   }
 }

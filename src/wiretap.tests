@@ -1,4 +1,4 @@
-import ./samples { ann, bo, certified, craft }
+import ./samples { ann, bo, certified, craft, keeping }
 import ./signatures { Node, issue_key }
 
 test "an action is only requested if its own player signed it" {
@@ -30,4 +30,32 @@ test "an action is final from when its fifth validator first endorses it" {
   expect not wiretap.sightings[craft(ann)].is_published
   wiretap.observe(:final(certified(craft(ann))), 9)
   expect wiretap.sightings[craft(ann)].is_published
+}
+
+test "an endorsement is late once its own season's decision has been sent" {
+  var wiretap = Wiretap.new(5)
+  (ended, open) = (craft(ann, season: 2), craft(bo, season: 3))
+  timely_count = each(0..=6)
+  for member in 0..6 {
+    if member == timely_count {
+      for season in [2, 1] {
+        wiretap.observe(:decision(certified(keeping([], season))), member)
+      }
+    }
+
+    // A repeat isn't a new endorsement, late or not.
+    for signer in [member, 0] {
+      for action in [ended, open] {
+        wiretap.observe(:endorsement(issue_key(:validator(signer)).sign(action)), member)
+      }
+    }
+
+    expect wiretap.sightings[ended].has_quorum() == (member >= 4)
+  }
+
+  sighting = wiretap.sightings[ended]
+  expect sighting.endorsers.keys() == [0, 1, 2, 3, 4, 5][..timely_count]
+  expect sighting.late_endorsers.keys() == [0, 1, 2, 3, 4, 5][timely_count..]
+  expect sighting.final_at == if timely_count >= 5 { 4 } else { none }
+  expect wiretap.sightings[open].final_at == 4
 }
