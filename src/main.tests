@@ -24,6 +24,14 @@ test "a freeze is printed even if a quorum forms after its checkpoint" with scen
   })
 }
 
+// In season 1, Bo also sends one in Ann's name, and the liar endorses it.
+test "a request in someone else's name isn't counted" with scenarios {
+  with_tool(() => {
+    printed = run_command("--seed 4 --seasons 2 --players 2 --cheaters 1").stdout
+    expect printed.contains("season 1: agreed in round 1, keeps 8 of 10 requests\n")
+  })
+}
+
 test "a seed repeats a run, and another seed doesn't" with scenarios {
   with_tool(() => {
     first = run_command("--seed 7 --seasons 1")
