@@ -139,10 +139,44 @@ test "the liar's lies reach the other nodes in every season" {
   }
 }
 
-// What's printed, from the given heading on.
-fn Campaign.printed_from(self, heading: Str) -> Text {
+// Plays to the end, and returns all that was delivered.
+fn Campaign.finish(edit self) -> List<Envelope> {
+  var heard = List<Envelope>()
+  while not @is_over() {
+    heard.append(@next_arrivals())
+    @step()
+  }
+
+  heard
+}
+
+// All that's printed after the opening lines, which count the messages.
+fn Campaign.printed_seasons(self) -> Text {
   printed = chronicle(self, violations(@evidence()))
-  printed.cut_text("\n{heading}\n").1 else panic("the heading is printed")
+  printed.cut_text("\n\n").1 else panic("there are several sections")
+}
+
+test "each season counts the different requests that players made in their own names" (
+  seed: Int,
+  liar: Lie,
+) {
+  var campaign = Campaign.new(Settings { seed, seasons: 2, players: 3, cheaters: 3, liar, loss: 0 })
+  var sent = campaign.finish()
+  for wait in 1..=100 { sent.append(campaign.network.arrivals(campaign.now + wait)) }
+
+  var requests = Set<Action>()
+  for envelope in sent {
+    if envelope.message is :request(request)
+        and envelope.from == :player(request.statement.player) {
+      requests.add(request.statement.value)
+    }
+  }
+
+  lines = campaign.printed_seasons().lines()
+  for season in 1..=2 {
+    count = requests.count(action => action.season == season)
+    expect lines[season].ends_with(" of {count.with_noun("request", "requests")}")
+  }
 }
 
 test "late messages change nothing that's printed about a season that has ended" (
@@ -151,20 +185,15 @@ test "late messages change nothing that's printed about a season that has ended"
   loss: Loss,
 ) {
   var campaign = Campaign.new(Settings { seed, seasons: 2, players: 3, cheaters: 3, liar, loss })
-  var heard = List<Envelope>()
-  while not campaign.is_over() {
-    heard.append(campaign.next_arrivals())
-    campaign.step()
-  }
-
-  before = campaign.printed_from("Pieces")
+  heard = campaign.finish()
+  before = campaign.printed_seasons()
   for envelope in heard {
     for member in 0..campaign.settings.validators {
       campaign.deliver(Envelope { ..envelope, to: :validator(member) })
     }
   }
 
-  expect campaign.printed_from("Pieces") == before
+  expect campaign.printed_seasons() == before
 }
 
 // A liar that says nothing new, but replays anyone's messages from any season so far.
