@@ -35,6 +35,8 @@
   more help from the liar. A request that merely ran out of time isn't a freeze.
 - The histories and the freezes leave out an endorsement that's sent after its season's checkpoint
   was first announced. The audit still counts it.
+- A season's count of requests has every different one that a player signed in their own name, even
+  a replay or a theft.
 - The last players are the cheaters. They send conflicting requests, hide final actions, replay spent
   versions, and try to move other players' pieces. They aren't punished.
 - The seed picks which validator lies. There's only one, however large the committee is.

@@ -35,7 +35,9 @@ fn setup(campaign: Campaign) -> List<Text> {
 
 fn seasons(campaign: Campaign) -> List<Text> {
   var request_counts = List.filled(campaign.settings.seasons, 0)
-  for action, _ in campaign.wiretap.sightings { request_counts[action.season - 1] += 1 }
+  for action, sighting in campaign.wiretap.sightings {
+    if sighting.is_requested { request_counts[action.season - 1] += 1 }
+  }
 
   var lines: List<Text> = ["Checkpoints"]
   for at, decision in campaign.decisions() {
