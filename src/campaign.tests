@@ -261,3 +261,78 @@ test "a liar that replays earlier seasons wins no vote, and harms nobody" {
     expect freeze.requests.all(request => campaign.settings.is_cheater(request.player))
   }
 }
+
+// A network that keeps splitting the nodes in two, and holds back all that crosses the gap. It also
+// has a second liar, which tampers with whatever leaves its seat.
+type Saboteur {
+  rng: random.Rng,
+  seat: ValidatorId,
+  liar: Liar,
+  cut_off: Set<Node> = Set(),
+  held: List<Envelope> = [],
+}
+
+fn Saboteur.step(edit self, edit campaign: Campaign, may_split: Bool) {
+  var due = campaign.network.arrivals(campaign.now + 1)
+  if @rng.chance(0.02) {
+    @cut_off.clear()
+    if may_split {
+      for member in @rng.sample(campaign.committee.members, @rng.below(6)) {
+        @cut_off.add(:validator(member))
+      }
+
+      @cut_off.add(:player(@rng.below(campaign.settings.players)))
+    }
+
+    due.append(replace(edit @held, []))
+    @rng.shuffle(edit due)
+  }
+
+  campaign.step()
+  for envelope in due {
+    if @cut_off.has(envelope.from) != @cut_off.has(envelope.to) {
+      @held.push(envelope)
+    } else {
+      @deliver(edit campaign, envelope)
+    }
+  }
+}
+
+fn Saboteur.deliver(edit self, edit campaign: Campaign, envelope: Envelope) {
+  var outbox = Outbox.new(:validator(@seat))
+  if envelope.from == :validator(@seat) {
+    outbox.send(envelope.to, envelope.message)
+    for tampered in @liar.tamper(outbox).envelopes { campaign.deliver(tampered) }
+    return
+  }
+
+  campaign.deliver(envelope)
+  if envelope.to == :validator(@seat) {
+    @liar.overhear(envelope, campaign.validators[@seat].replica.season(), edit outbox)
+    campaign.post(outbox)
+  }
+}
+
+// No node may panic on a certificate or a checkpoint, however late or out of order it comes.
+test "with two liars of eleven and a split network, every season closes once it heals" (
+  seed: Int,
+  first_lie: Lie,
+  second_lie: Lie,
+) {
+  set_time_limit(120s)
+
+  var campaign =
+    Campaign.new(Settings { seed, seasons: 2, players: 3, validators: 11, liar: first_lie })
+  seat = ((campaign.liar_seat else panic("there's a liar")) + 1) % 11
+  liar = Liar.new(issue_key(:validator(seat)), second_lie, campaign.committee, random.new(seed))
+  var saboteur = Saboteur { rng: random.new(seed), seat, liar }
+  while not campaign.is_over() {
+    expect campaign.now < 5000
+    saboteur.step(edit campaign, may_split: campaign.now < 800)
+  }
+
+  expect violations(campaign.evidence()) == []
+  for freeze in campaign.freezes() {
+    expect freeze.requests.all(request => campaign.settings.is_cheater(request.player))
+  }
+}
