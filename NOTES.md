@@ -8,6 +8,11 @@
 - **May a checkpoint keep an action that wasn't final yet?** It has to. When some validators aren't
   heard, an action that fell just short looks the same as a final one. The checkpoint makes it
   final, and its pieces aren't freed.
+- **Should a season stay open longer on a bad network?** It's always 200 ticks, so with heavy loss
+  few requests get through in time, and freed pieces can't be used. At `--loss 80` about a quarter
+  of the seasons keep no action, and at 90 most keep none. It could grow, as a round's timeout does.
+- **Should a campaign that's too large be refused?** SPEC.md gives no limit, so there's none, and a
+  huge `--players` or `--validators` runs until memory runs out.
 
 ## Rules that must always hold
 1. Nobody spends a piece twice: each version of a piece is consumed by at most one final action, in

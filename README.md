@@ -24,12 +24,14 @@ with seed 14 prints:
         dropped  Bo combines bo-3 v1 + ann-2 v2, endorsed by V4 V5 V6
         kept     Bo combines bo-3 v1 + bo-1 v3, endorsed by V1 V2 V3 V6
 
-A row gives the tick at which a quorum had endorsed the action, or `checkpoint` if it was the
-checkpoint that made it final. The exit code is 0 if the audit passes, 1 if it fails, 2 for a wrong
-option and 3 if output was lost.
+A row gives the tick at which a quorum had endorsed the action, or `checkpoint` if the checkpoint
+made it final first. The exit code is 0 if the audit passes, 1 if it fails, 2 for a wrong option and
+3 if output was lost.
 
-Ten thousand seasons take about 6 seconds and 0.7 GB. Every player keeps a whole ledger, so memory
-grows with the square of their number: a thousand take about 3 GB.
+Ten thousand seasons take about 10 seconds and 0.8 GB. Every player keeps a whole ledger, so memory
+grows with the square of their number: a thousand take about 4 GB for three seasons. Time grows with
+the cube of the number of validators, and 400 take about 5 seconds. No size is refused for the
+memory that it would need.
 
 ## How it works
 The numbers here are for six validators. In general, fewer than a fifth may lie.
@@ -57,8 +59,10 @@ which builds on src/safety.stet). An action *counts* if a quorum endorsed it, ev
 published that, or if a checkpoint kept it.
 
 - No two actions that count use the same version of a piece, in one season or in different ones.
-- A checkpoint keeps exactly those of its season's actions that count. It never frees a version that
-  one of them consumed: no honest validator endorses a later season's action on it.
+- A checkpoint keeps every action of its season that a quorum endorsed. It may also keep one that
+  fell short, so a frozen piece may be consumed and not freed.
+- A checkpoint never frees a version that was consumed by an action that counts: no honest validator
+  endorses a later season's action on it.
 - Nothing counts that only liars endorsed.
 - A validator's or a player's ledger has only actions that count, and has all of those from the
   seasons that it has left.
@@ -86,6 +90,8 @@ liar speaks for just one seat is only tested.
   other piece stays as it was, and a version that's consumed stays consumed by that action.
 - A certificate is made for the very statement that its signers signed. When a validator is sent a
   valid one for this season's action, it applies it, or holds it only while an input is unknown.
+- A validator or a player answers a request, an action's certificate or a question with at most one
+  message, and anything else with at most one broadcast.
 
 ### For the audit
 It's given the wiretap's record, and an ending from each honest validator's own replica. A run exits
@@ -104,6 +110,8 @@ lines that report it are only tested.
 - That a player's client gathers endorsements and publishes its certificates, and that a node
   fetches the ones that it missed.
 - That the liar and the cheaters keep misbehaving in later seasons. The tests also have a liar of
-  their own, which replays earlier seasons' messages and signs their proposals again.
+  their own, which replays earlier seasons' messages and signs their proposals again, and a campaign
+  with two liars on a network that keeps splitting.
+- That large campaigns finish in seconds (test/sizes.sh).
 - The network, the wiretap, finding the freezes, and all that's printed. test/histories.sh works out
   the owners, the strengths and each freeze's outcome again from the printed rows.
