@@ -91,7 +91,7 @@ liar speaks for just one seat is only tested.
 - A certificate is made for the very statement that its signers signed. When a validator is sent a
   valid one for this season's action, it applies it, or holds it only while an input is unknown.
 - A validator or a player answers a request, an action's certificate or a question with at most one
-  message, and anything else with at most one broadcast.
+  message, and anything else with at most one broadcast, plus a copy for a gift's new owner.
 
 ### For the audit
 It's given the wiretap's record, and an ending from each honest validator's own replica. A run exits

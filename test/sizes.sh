@@ -13,7 +13,8 @@ try --players 1000 --loss 30 --seasons 1
 try --validators 400 --seasons 2
 
 # Each size is large alone and with each of the others, for every liar and on a poor network.
-for conditions in '--liar two-faced --loss 50' '--liar denier --loss 70' '--liar silent --loss 30'; do
+for conditions in '--liar two-faced --loss 50' '--liar denier --loss 70' '--liar silent --loss 30'
+do
   try $conditions --players 1000 --cheaters 500 --seasons 1
   try $conditions --validators 400 --seasons 1
   try $conditions --seasons 2000
