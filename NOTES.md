@@ -1,18 +1,7 @@
 # Notes
 
 ## Open questions
-- **Is a quorum of endorsements final by itself?** SPEC.md reads that way, so it is, even if a
-  cheater collects the endorsements and shows them to nobody. A checkpoint can only be sure to keep
-  such an action if there are at least five other validators for each liar. So the smallest
-  committee is six, with a quorum of five. Four would do if finality took a second round trip.
-- **May a checkpoint keep an action that wasn't final yet?** It has to. When some validators aren't
-  heard, an action that fell just short looks the same as a final one. The checkpoint makes it
-  final, and its pieces aren't freed.
-- **Should a season stay open longer on a bad network?** It's always 200 ticks, so with heavy loss
-  few requests get through in time, and freed pieces can't be used. At `--loss 80` about a quarter
-  of the seasons keep no action, and at 90 most keep none. It could grow, as a round's timeout does.
-- **Should a campaign that's too large be refused?** SPEC.md gives no limit, so there's none, and a
-  huge `--players` or `--validators` runs until memory runs out.
+None.
 
 ## Rules that must always hold
 1. Nobody spends a piece twice: each version of a piece is consumed by at most one final action, in
@@ -24,8 +13,16 @@
 5. Nobody moves my piece but me.
 6. No piece is frozen for good: every season closes, whatever the liar does, and a piece that the
    checkpoint didn't consume can be used in the next one.
+7. A script shows only what validators really did: a request is called final exactly when a quorum
+   has endorsed it, and a cut validator signs and learns nothing.
+8. No script can spend a version twice, half-apply an action, or make a checkpoint drop a final
+   action, hidden or not.
 
 ## Other rules that a user would notice
+- One quorum of endorsements is final, even if it's shown to nobody. A checkpoint can only be sure
+  to keep such an action with five other validators for each liar, so the smallest committee is six.
+- A checkpoint may keep an action that fell short. That makes it final, and its pieces aren't freed.
+- No size is refused, so a huge number of players or validators runs until memory runs out.
 - Each player is dealt a forge. Crafting uses a version of the forge, and makes a piece of strength
   1 that's named after that forge.
 - Combining takes two or more different pieces, none of them a forge. The first gets their total
@@ -34,8 +31,8 @@
   players never give a forge away.
 - A request is only good for the season that it names. One that the checkpoint drops, even an honest
   one that came too late, has to be made anew.
-- A season stays open for 200 ticks on each validator's own clock. It closes sooner on a validator
-  that sees more validators closing it than could be liars.
+- A simulated season stays open for 200 ticks on each validator's own clock, however bad the network
+  is. It closes sooner on a validator that sees more validators closing it than could be liars.
 - A version counts as frozen if, as its season ends, no action on it could reach a quorum without
   more help from the liar. A request that merely ran out of time isn't a freeze.
 - The histories and the freezes leave out an endorsement that's sent after its season's checkpoint
@@ -44,4 +41,20 @@
   a replay or a theft.
 - The last players are the cheaters. They send conflicting requests, hide final actions, replay spent
   versions, and try to move other players' pieces. They aren't punished.
-- The seed picks which validator lies. There's only one, however large the committee is.
+- In a simulation, the seed picks which validator lies. There's only one, however large the
+  committee is.
+
+### In a script
+- Extra spaces, CR LF line ends and a byte-order mark are ignored, and a comment may be indented.
+- Names and numbers are spelled as the histories spell them, so `ann`, `V01`, `ann-0` and `v0` are
+  malformed. So is a number above 2^56.
+- A piece that's named after someone who isn't playing counts as an unknown player. Any other piece
+  that doesn't exist is played, and the validators call it unknown.
+- `liar` is checked against the script's `validators` line, even one that's below it. If that line
+  is itself wrong, it's the one that's named.
+- Two requests that list the same pieces in a different order are rivals, and not a repeat.
+- A validator's reason is the one it had when it answered, before that line's certificate went out.
+- A validator that asks a player for a hidden certificate gets no answer.
+- A certificate counts as sent even if every validator is cut at the time.
+- The `frozen` row names a version once, even if an illegal request names it twice.
+- `--help`, or a second `--play`, counts as another option.
