@@ -5,9 +5,9 @@ import ./actions { Action, ActionSet, PieceId, PlayerId, Version }
 pub data Piece { owner: PlayerId, strength: Size }
 
 pub type Refusal =
-  | consumed          // A final action has consumed an input.
-  | unknown(Version)  // This ledger hasn't seen the action that makes the input, if there is one.
-  | not_owner
+  | consumed(Version)  // A final action has consumed this input.
+  | unknown(Version)   // This ledger hasn't seen the action that makes the input, if there is one.
+  | not_owner(input: Version, owner: PlayerId)
   | illegal_move
 
 pub type Ledger {
@@ -100,7 +100,7 @@ pub spec fn Ledger.is_held_by(self, version: Version, player: PlayerId) -> Bool 
   @applied.holder(version) is none and @pieces.get(version) is some(piece) and piece.owner == player
 }
 
-// Returns why the action can't be taken now, or none if it can.
+// Returns why the action can't be taken now, or none if it can. It names the first wrong input.
 pub fn Ledger.refusal(self, action: Action) -> Refusal? {
   claim (result is none)
     == (is_legal(action, @player_count)
@@ -108,9 +108,9 @@ pub fn Ledger.refusal(self, action: Action) -> Refusal? {
 
   if not is_legal(action, @player_count) { return :illegal_move }
   for input in action.inputs {
-    if @applied.holder(input) is not none { return :consumed }
+    if @applied.holder(input) is not none { return :consumed(input) }
     piece = @pieces.get(input) else return :unknown(input)
-    if piece.owner != action.player { return :not_owner }
+    if piece.owner != action.player { return :not_owner(input, piece.owner) }
   }
 
   none

@@ -23,9 +23,9 @@ test "pieces are crafted, combined and given away" {
 
 test "each kind of bad action is refused" {
   ledger = after_crafting()
-  expect ledger.refusal(craft(ann)) == :consumed
+  expect ledger.refusal(craft(ann)) == :consumed(forge(ann))
   expect ledger.refusal(craft(ann, 9)) == :unknown(forge(ann, 9))
-  expect ledger.refusal(combine(ann, [piece(ann, 1), piece(bo, 1)])) == :not_owner
+  expect ledger.refusal(combine(ann, [piece(ann, 1), piece(bo, 1)])) == :not_owner(piece(bo, 1), bo)
   illegal = each(
     combine(ann, [piece(ann, 1)]),
     combine(ann, [piece(ann, 1), piece(ann, 1)]),
@@ -38,6 +38,14 @@ test "each kind of bad action is refused" {
   )
 
   expect ledger.refusal(illegal) == :illegal_move
+}
+
+test "a refusal names the first input that's wrong" {
+  ledger = after_crafting()
+  (fine, spent, unknown, taken) = (piece(ann, 1), forge(ann), piece(ann, 9), piece(bo, 1))
+  expect ledger.refusal(give(ann, [fine, spent, unknown, taken], cy)) == :consumed(spent)
+  expect ledger.refusal(give(ann, [fine, unknown, taken, spent], cy)) == :unknown(unknown)
+  expect ledger.refusal(give(ann, [fine, taken, spent, unknown], cy)) == :not_owner(taken, bo)
 }
 
 type Seat = Int where 0 <= it <= 1

@@ -27,8 +27,8 @@ fn trick_in(outbox: Outbox, player: Player) -> Trick? {
   if requests[0].signer != :player(action.player) { return :impersonate }
   if requests.any(request => request.statement.value != action) { return :split }
   match player.client.replica.ledger.refusal(action) {
-    some(:consumed) => :replay
-    some(:not_owner) => :steal
+    some(:consumed(_)) => :replay
+    some(:not_owner(_, _)) => :steal
     some(_) => panic("a simulated player's moves are legal")
     none => if player.client.idle_pieces().has(action.inputs[0]) { :hoard } else { none }
   }
