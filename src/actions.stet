@@ -14,6 +14,9 @@ pub data Version { piece: PieceId, number: Size }
 
 pub fn Version.next(self) -> Version { Version { piece: @piece, number: @number + 1 } }
 
+// The piece that's made by crafting with this version of a forge.
+pub fn Version.crafted_piece(self) -> PieceId { PieceId { forge: @piece.forge, serial: @number } }
+
 pub type Move =
   | craft           // A forge makes a new piece.
   | combine         // The first piece absorbs the others.

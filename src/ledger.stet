@@ -143,10 +143,7 @@ pub fn outputs(action: Action) -> List<Version> {
 
   first = action.inputs[0]
   match action.move {
-    :craft => {
-      crafted = PieceId { forge: first.piece.forge, serial: first.number }
-      [first.next(), Version { piece: crafted, number: 1 }]
-    }
+    :craft => [first.next(), Version { piece: first.crafted_piece(), number: 1 }]
     :combine => [first.next()]
     :give(_) => action.inputs.map(input => input.next())
   }

@@ -1,11 +1,12 @@
-// How players, validators, pieces and actions are written for a reader.
+// How players, validators, pieces and actions are written for a reader, and read back.
 import ./actions { Action, PieceId, PlayerId, Version }
 import ./committee { ValidatorId }
-import ./ledger { outputs }
 
 const first_names: List<Text> = [
   "Ann", "Bo", "Cy", "Dee", "Eli", "Fay", "Gus", "Hal", "Ivy", "Jo", "Kit", "Lou",
 ]
+
+const digits = ascii_set("0123456789")
 
 // When the names run out, they start again at Ann2.
 pub fn player(id: PlayerId) -> Text {
@@ -27,10 +28,39 @@ pub fn action(taken: Action) -> Text {
   who = player(taken.player)
   inputs = taken.inputs.map(input => version(input)).join(" + ")
   match taken.move {
-    :craft => "{who} crafts {piece(outputs(taken)[1].piece)} with {inputs}"
+    :craft => "{who} crafts {piece(taken.inputs[0].crafted_piece())} with {inputs}"
     :combine => "{who} combines {inputs}"
     :give(to) => "{who} gives {inputs} to {player(to)}"
   }
+}
+
+// Each of these reads only the spelling that's written above.
+
+pub fn read_player(word: Str) -> PlayerId? {
+  name = word.trim_end_chars(digits)
+  at = try first_names.find_where(each => each == name)
+  round = if name == word { 1 } else { try read_number(word[name.size..]) }
+  id = try PlayerId.of((round - 1) * first_names.size + at)
+  if player(id) == word { id } else { none }
+}
+
+pub fn read_validator(word: Str) -> ValidatorId? {
+  (try read_number(try word.strip_prefix("V"))) - 1
+}
+
+pub fn read_piece(word: Str) -> PieceId? {
+  (maker, some(suffix)) = word.cut('-') else return none
+  initial = maker.first_chars(1)
+  forge = try read_player(initial.upper_ascii() + maker[initial.size..])
+  id = PieceId { forge, serial: if suffix == "forge" { 0 } else { try read_number(suffix) } }
+  if piece(id) == word { id } else { none }
+}
+
+pub fn read_version_number(word: Str) -> Size? { read_number(try word.strip_prefix("v")) }
+
+// Reads a number from 1 up, with no sign or leading zero.
+pub fn read_number(word: Str) -> Size? {
+  if word.starts_with("0") { none } else { Size.of(try word.parse_digits(10)) }
 }
 
 test player {
