@@ -1,0 +1,127 @@
+import ./samples { ann, bo, forge, piece }
+
+test "an empty script has four players, six validators and no liar" {
+  expect parse(each("", "\n \n", "# Nothing."))
+    == Script { cast: Cast { players: 4, validators: 6, liar: none }, steps: [] }
+}
+
+test "settings come in any order, even with the liar above the committee's size" {
+  expect parse(
+    each("liar V11\nplayers 2\nvalidators 11", "validators 11\nliar V11\nplayers 2")
+  ).cast == Cast { players: 2, validators: 11, liar: 10 }
+}
+
+test "each step keeps its line number" {
+  text = "\u{feff}# A comment, with a comma.\r\ncut V6\r\n\r\n  # Another.\n  join   V1 \nclose"
+  expect parse(text).steps == [(2, :cut(5)), (5, :join(0)), (6, :close)]
+}
+
+test "a request may say who sees it, and then that it's hidden" {
+  gift = Request { player: ann, move: :give(bo), inputs: [piece(ann, 1, 2), forge(bo)] }
+  (options, expected) = each(
+    ("", copy gift),
+    (", hidden", Request { ..gift, is_hidden: true }),
+    (", shown to V6 V1 V6", Request { ..gift, shown_to: Set.of([0, 5]) }),
+    (", shown to V2, hidden", Request { ..gift, shown_to: Set.of([1]), is_hidden: true }),
+  )
+
+  expect parse("Ann gives ann-1 v2 + bo-forge v1 to Bo{options}").steps == [(1, :request(expected))]
+}
+
+type Player = Int where 0 <= it <= 29
+type Number = Size where it >= 1
+type Picks = List<(Player, Size, Number)> where it.size > 0
+type Kind = craft | combine | give
+
+test "any action reads back from its wording, legal or not" (
+  player: Player,
+  kind: Kind,
+  recipient: Player,
+  picks: Picks,
+) {
+  move: Move = match kind {
+    :craft => :craft
+    :combine => :combine
+    :give => :give(recipient)
+  }
+
+  inputs = picks.map(((maker, serial, number)) => piece(maker, serial, number))
+  action = Action { season: 1, player, move, inputs }
+  expect parse("players 30\n{names.action(action)}").steps is [(2, :request(request))]
+    and request.action(1) == action
+}
+
+test "a wrong step is refused" {
+  (line, problem): (Str, Problem) = each(
+    ("dance", :malformed),
+    (",", :malformed),
+    ("close now", :malformed),
+    ("close, hidden", :malformed),
+    ("cut", :malformed),
+    ("join V1 V2", :malformed),
+    ("Ann combines", :malformed),
+    ("Ann combines ann-1 v1 +", :malformed),
+    ("Ann combines + ann-1 v1", :malformed),
+    ("Ann combines ann-1 v1 + + ann-2 v1", :malformed),
+    ("Ann combines ann-1 v1 ann-2 v1", :malformed),
+    ("Ann gives to Bo", :malformed),
+    ("Ann gives ann-1 v1", :malformed),
+    ("Ann gives ann-1 v0 to Bo", :malformed),
+    ("Ann gives ann-0 v1 to Bo", :malformed),
+    ("Ann gives ann-1 v1 to Bo,", :malformed),
+    ("Ann gives ann-1 v1 to Bo, shown to", :malformed),
+    ("Ann gives ann-1 v1 to Bo, shown to V1, V2", :malformed),
+    ("Ann gives ann-1 v1 to Bo, hidden, shown to V1", :malformed),
+    ("Ann gives ann-1 v1 to Bo, hidden, hidden", :malformed),
+    ("players 3", :misplaced),
+    ("validators 7", :misplaced),
+    ("liar V1", :misplaced),
+    ("Eli gives ann-1 v1 to Bo", :unknown_player),
+    ("Ann gives ann-1 v1 to Eli", :unknown_player),
+    ("Ann gives eli-1 v1 to Bo", :unknown_player),
+    ("Zed combines ann-1 v1 + ann-2 v1", :unknown_player),
+    ("cut V7", :unknown_validator),
+    ("join V0", :unknown_validator),
+    ("Ann gives ann-1 v1 to Bo, shown to V1 V7", :unknown_validator),
+    ("Ann crafts ann-2 with ann-forge v1", :misnamed_piece),
+    ("Bo crafts bo-1 with ann-forge v1", :misnamed_piece),
+    ("Ann crafts ann-forge with ann-forge v1", :misnamed_piece),
+  )
+
+  expect parse("close\n\n{line}\nnonsense") fails BadLine(bad)
+    and bad == BadLine { number: 3, problem }
+}
+
+test "the first wrong line is named, even among the settings" {
+  (text, number, problem): (Str, Size, Problem) = each(
+    ("players 1", 1, :bad_player_count),
+    ("players two", 1, :bad_player_count),
+    ("players 9223372036854775807", 1, :bad_player_count),
+    ("validators 5", 1, :bad_validator_count),
+    ("players", 1, :malformed),
+    ("players 2\nliar V1\nplayers 2", 3, :misplaced),
+    ("liar V1\nliar V2", 2, :misplaced),
+    ("liar V7", 1, :unknown_validator),
+    ("liar V7\nplayers 1", 1, :unknown_validator),
+    ("liar V7\nvalidators 6\nvalidators 7", 1, :unknown_validator),
+    ("liar V7\nclose\nvalidators 7", 1, :unknown_validator),
+    ("liar V7\nplayers 1\nvalidators 7", 2, :bad_player_count),
+    ("liar V7\nplayrs 2\nvalidators 7", 2, :malformed),
+    ("liar V7\nvalidators seven", 2, :bad_validator_count),
+  )
+
+  expect parse(text) fails BadLine(bad) and bad == BadLine { number, problem }
+}
+
+const vocabulary: List<Text> = [
+  "\n", ",", "+", "#", "players", "validators", "liar", "cut", "close", "Ann", "crafts", "with",
+  "combines", "gives", "to", "shown", "hidden", "ann-1", "ann-forge", "v1", "V1", "7",
+]
+
+test "any jumble of words is read, or refused at one of its lines" (picks: List<u8>) {
+  text = picks.map(pick => copy vocabulary[pick % vocabulary.size]).join(" ")
+  _ = parse(text) catch bad {
+    expect not text.lines()[bad.number - 1].is_blank()
+    return
+  }
+}
