@@ -5,7 +5,7 @@ import ./actions { Action, ActionSet }
 import ./checkpoints { Checkpoint, Proposal, Report, Vote }
 import ./committee { Committee }
 import ./messages { Envelope, Message, Outbox }
-import ./signatures { Roll, Signed, SigningKey }
+import ./signatures { Node, Roll, Signed, SigningKey }
 
 pub table Lie | description: Str {
   two_faced   | "endorses everything, and tells each validator a different story"
@@ -130,4 +130,22 @@ fn Liar.invent_actions(edit self) -> ActionSet {
   var actions = ActionSet.new()
   for action in @rng.sample(@requests.keys(), @requests.size / 2) { _ = actions.add(action) }
   actions
+}
+
+// The liar of a script. It leaves nothing to chance: it endorses whatever it's shown, reports no
+// endorsements, and is otherwise honest.
+pub type ScriptedLiar { key: SigningKey, pub readonly endorsed: Set<Action> = Set() }
+
+pub fn ScriptedLiar.new(key: SigningKey) -> ScriptedLiar { ScriptedLiar { key } }
+
+pub fn ScriptedLiar.overhear(edit self, from: Node, message: Message, edit outbox: Outbox) {
+  :request(request) = message else return
+  @endorsed.add(request.statement.value)
+  outbox.send(from, :endorsement(@key.sign(request.statement.value)))
+}
+
+// Returns what it really sends in place of its honest self's message.
+pub fn ScriptedLiar.tamper(self, message: Message) -> Message {
+  :report(report) = message else return message
+  :report(@key.sign(Report { ..report.statement.value, endorsed: ActionSet.new() }))
 }

@@ -1,5 +1,5 @@
 import ./samples { ann, bo, cy, forge, give, keeping }
-import ./signatures { Node, issue_key }
+import ./signatures { issue_key }
 
 const six = Committee.new(6)
 

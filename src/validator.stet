@@ -181,12 +181,15 @@ fn Validator.count_at_round(self, round: Size) -> Size {
     .count(member => @reports.get(member) is some(report) and report.round >= round)
 }
 
-fn Validator.enter_round(edit self, round: Size, edit outbox: Outbox) {
+// A script has no clock, so it calls this and `propose_if_leader` itself.
+pub fn Validator.enter_round(edit self, round: Size, edit outbox: Outbox) {
+  require round > @pledges.round
+
   @round = Round {}
   @announce(:report(@pledges.enter_round(round)), edit outbox)
 }
 
-fn Validator.propose_if_leader(edit self, edit outbox: Outbox) {
+pub fn Validator.propose_if_leader(edit self, edit outbox: Outbox) {
   if @round.has_proposed or @pledges.signer() != @current_leader() { return }
 
   proposal = @pledges.propose(@reports) else return

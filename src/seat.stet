@@ -1,0 +1,71 @@
+// A validator in a script, which may lie and may be cut off. All that it hears or says passes
+// through here.
+import ./actions { Action }
+import ./liar { ScriptedLiar }
+import ./messages { Envelope, Message, Outbox }
+import ./signatures { Node }
+import ./validator { Validator }
+
+pub type Seat {
+  pub readonly validator: Validator,
+  pub readonly liar: ScriptedLiar?,
+  cut_after: Size? = none,  // while it's cut, how many of the announcements it has heard
+}
+
+pub fn Seat.new(take validator: Validator, take liar: ScriptedLiar?) -> Seat {
+  Seat { validator, liar }
+}
+
+pub fn Seat.is_cut(self) -> Bool { @cut_after is not none }
+
+// `announcements` has every certificate and checkpoint that's been sent so far.
+pub fn Seat.cut(edit self, announcements: [Message]) {
+  if not @is_cut() { @cut_after = announcements.size }
+}
+
+pub fn Seat.join(edit self, announcements: [Message]) {
+  heard_count = @cut_after.take() else return
+
+  // Its answers would only repeat what the others already know.
+  for missed in announcements[heard_count..] { _ = @hear(@validator.pledges.signer(), missed) }
+}
+
+// This and the next two return what it sends.
+pub fn Seat.hear(edit self, from: Node, message: Message) -> List<Envelope> {
+  if @is_cut() { return [] }
+
+  var outbox = Outbox.new(@validator.pledges.signer())
+  @validator.receive(from, message, 0, edit outbox)
+  if edit @liar is some(liar) { liar.overhear(from, message, edit outbox) }
+  @send(outbox)
+}
+
+pub fn Seat.report(edit self, round: Size) -> List<Envelope> {
+  if @is_cut() { return [] }
+
+  var outbox = Outbox.new(@validator.pledges.signer())
+  @validator.enter_round(round, edit outbox)
+  @send(outbox)
+}
+
+pub fn Seat.propose(edit self) -> List<Envelope> {
+  if @is_cut() { return [] }
+
+  var outbox = Outbox.new(@validator.pledges.signer())
+  @validator.propose_if_leader(edit outbox)
+  @send(outbox)
+}
+
+fn Seat.send(self, take outbox: Outbox) -> List<Envelope> {
+  liar = @liar else return outbox.envelopes
+  outbox.envelopes.map(envelope => Envelope { ..envelope, message: liar.tamper(envelope.message) })
+}
+
+// Asks the validator's own record about an action of the current season.
+pub fn Seat.has_endorsed(self, action: Action) -> Bool {
+  if @liar is some(liar) {
+    liar.endorsed.has(action)
+  } else {
+    @validator.pledges.endorsed.has(action)
+  }
+}
