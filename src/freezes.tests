@@ -38,3 +38,16 @@ test "a piece isn't frozen while a quorum could still endorse a new action on it
 
   expect Endorsements { sightings, honest: [0, 1, 2, 3, 4, 5], quorum: 5 }.freezes() == []
 }
+
+test "a version can be asked about after each endorsement, and the liar can thaw it" {
+  var sightings = Map<Action, Sighting>(), contenders: Contenders = Map(), answers = List<Bool>()
+  for (action, member) in [(to_bo, 0), (to_bo, 1), (to_cy, 5), (to_cy, 4), (to_bo, 5)] {
+    sightings.get_or_insert(action, Sighting {}).endorsers.add(member)
+    endorsements = Endorsements { sightings, honest: [0, 1, 2, 3, 4], quorum: 5 }
+    endorsements.update(edit contenders, action)
+    answers.push(endorsements.is_frozen(1, piece(ann, 1), contenders))
+    expect not endorsements.is_frozen(2, piece(ann, 1), contenders)
+  }
+
+  expect answers == [false, false, false, true, false]
+}
