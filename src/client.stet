@@ -46,6 +46,13 @@ pub fn Client.request_once(self, take action: Action, edit outbox: Outbox) {
   outbox.broadcast(@replica.committee, :request(@key.sign(action)))
 }
 
+// A script's players keep no ledger, so they only need this much of a client.
+pub fn signed_request(key: SigningKey, take action: Action) -> Message {
+  require key.owner == :player(action.player)
+
+  :request(key.sign(action))
+}
+
 pub fn Client.receive(edit self, from: Node, message: Message, edit outbox: Outbox) {
   // An endorsement may complete a certificate, which goes to the validators and a gift's new owner.
   // Anything else gets at most one answer.

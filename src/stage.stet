@@ -1,0 +1,126 @@
+// Plays a script's steps through real validators. Nothing is lost or late, and there's no clock.
+import ./actions { Action, Version }
+import ./client { signed_request }
+import ./committee { Committee, ValidatorId }
+import ./freezes { Contenders, Endorsements }
+import ./ledger { Refusal }
+import ./liar { ScriptedLiar }
+import ./messages { Message }
+import ./script { Cast, Request }
+import ./seat { Seat }
+import ./signatures { Node, Roll, issue_key }
+import ./validator { Validator }
+import ./wiretap { Wiretap }
+
+// Why a validator didn't endorse a request.
+pub type Reason = cut_off | refused(Refusal) | rival(line: Size)
+
+// How a request stands after one line.
+pub data Outcome {
+  action: Action,
+  is_final: Bool,
+  endorsers: List<ValidatorId>,
+  reasons: List<(ValidatorId, Reason)>,
+  frozen: List<Version>,
+}
+
+// A request's first line, and the signatures that its player has collected.
+type Attempt { line: Size, endorsements: Roll<Action> = Roll.new() }
+
+pub type Stage {
+  pub readonly cast: Cast,
+  pub readonly committee: Committee,
+  pub readonly seats: List<Seat>,
+  pub readonly wiretap: Wiretap,           // It gets line numbers for ticks.
+  announcements: List<Message> = [],       // the certificates and checkpoints that have been sent
+  attempts: Map<Action, Attempt> = Map(),  // this season's, in order
+  contenders: Contenders = Map(),
+}
+
+pub fn Stage.new(cast: Cast) -> Stage {
+  committee = Committee.new(cast.validators)
+  seats = committee.members.map(member => {
+    key = issue_key(:validator(member))
+    liar: ScriptedLiar? = if member == cast.liar { ScriptedLiar.new(key) } else { none }
+    Seat.new(Validator.new(key, committee, cast.players), liar)
+  })
+
+  Stage { cast, committee, seats, wiretap: Wiretap.new(committee.quorum()) }
+}
+
+// Only a cut validator can be in an earlier season.
+pub fn Stage.season(self) -> Size {
+  @seats.map(seat => seat.validator.pledges.season).max() else panic("a committee has members")
+}
+
+pub fn Stage.cut(edit self, member: ValidatorId) { @seats[member].cut(@announcements) }
+
+pub fn Stage.join(edit self, member: ValidatorId) { @seats[member].join(@announcements) }
+
+pub fn Stage.request(edit self, line: Size, request: Request) -> Outcome {
+  action = request.action(@season())
+  shown_to = @committee.members.filter(member => request.is_shown_to(member))
+  @collect_endorsements(line, action, shown_to)
+
+  // The certificate would change the ledgers, so the reasons come first.
+  reasons = shown_to
+    .filter(member => not @seats[member].has_endorsed(action))
+    .map(member => (member, @reason(@seats[member], action)))
+  endorsers = @committee.members.filter(member => @seats[member].has_endorsed(action))
+  is_final = endorsers.size >= @committee.quorum()
+  if is_final and not request.is_hidden { @publish(line, action) }
+
+  Outcome { action, is_final, endorsers, reasons, frozen: @frozen_inputs(action) }
+}
+
+fn Stage.collect_endorsements(edit self, line: Size, action: Action, shown_to: [ValidatorId]) {
+  player: Node = :player(action.player)
+  message = signed_request(issue_key(player), action)
+  @wiretap.observe(message, line)
+  edit attempt = @attempts.get_or_insert(action, Attempt { line })
+  for member in shown_to {
+    // A validator may also ask for a certificate, but only a hidden one can be missing.
+    for reply in @seats[member].hear(player, message) {
+      @wiretap.observe(reply.message, line)
+      if reply.message is :endorsement(endorsement) { attempt.endorsements.put(endorsement) }
+    }
+  }
+}
+
+fn Stage.reason(self, seat: Seat, action: Action) -> Reason {
+  if seat.is_cut() { return :cut_off }
+  if seat.validator.replica.ledger.refusal(action) is some(refusal) { return :refused(refusal) }
+  for input in action.inputs {
+    if seat.validator.pledges.endorsed.holder(input) is some(rival) {
+      return :rival(@attempts[rival].line)
+    }
+  }
+
+  panic("a fair request is endorsed unless a rival came first")
+}
+
+fn Stage.publish(edit self, line: Size, action: Action) {
+  certificate = @attempts[action].endorsements.certify(@committee, action)
+    else panic("a validator sends the player each endorsement that it signs")
+  message: Message = :final(certificate)
+  @wiretap.observe(message, line)
+  for edit seat in @seats { _ = seat.hear(:player(action.player), message) }
+  @announcements.push(message)
+}
+
+fn Stage.frozen_inputs(edit self, action: Action) -> List<Version> {
+  endorsements = Endorsements {
+    sightings: @wiretap.sightings,
+    honest: @honest_members(),
+    quorum: @committee.quorum(),
+  }
+
+  endorsements.update(edit @contenders, action)
+  Set.of(action.inputs)
+    .keys()
+    .filter(input => endorsements.is_frozen(action.season, input, @contenders))
+}
+
+fn Stage.honest_members(self) -> List<ValidatorId> {
+  @committee.members.filter(member => member != @cast.liar)
+}
