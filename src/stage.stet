@@ -1,11 +1,12 @@
 // Plays a script's steps through real validators. Nothing is lost or late, and there's no clock.
 import ./actions { Action, Version }
+import ./checkpoints { Report, leader }
 import ./client { signed_request }
 import ./committee { Committee, ValidatorId }
 import ./freezes { Contenders, Endorsements }
 import ./ledger { Refusal }
 import ./liar { ScriptedLiar }
-import ./messages { Message }
+import ./messages { Envelope, Message }
 import ./script { Cast, Request }
 import ./seat { Seat }
 import ./signatures { Node, Roll, issue_key }
@@ -23,6 +24,11 @@ pub data Outcome {
   reasons: List<(ValidatorId, Reason)>,
   frozen: List<Version>,
 }
+
+// What a checkpoint did with the request that was first made on this line.
+pub data Verdict { line: Size, is_kept: Bool, left_out_by: List<ValidatorId> }
+
+pub data Closing { season: Size, verdicts: List<Verdict> }
 
 // A request's first line, and the signatures that its player has collected.
 type Attempt { line: Size, endorsements: Roll<Action> = Roll.new() }
@@ -119,6 +125,52 @@ fn Stage.frozen_inputs(edit self, action: Action) -> List<Version> {
   Set.of(action.inputs)
     .keys()
     .filter(input => endorsements.is_frozen(action.season, input, @contenders))
+}
+
+// Ends the season with every connected validator's report, or returns none if there are too few.
+pub fn Stage.close(edit self) -> Closing? {
+  if @seats.count(seat => not seat.is_cut()) < @committee.quorum() { return none }
+
+  // A round whose leader is cut could only time out, so they all skip it.
+  season = @season()
+  var round = 1
+  while @seats[leader(@committee, season, round)].is_cut() { round += 1 }
+  proposer = leader(@committee, season, round)
+
+  var sent = List<Envelope>(), reports = Roll.new<Report>()
+  for member in @committee.members { sent.append(@seats[member].report(round)) }
+
+  for envelope in sent {
+    if envelope.message is :report(report) { reports.put(report) }
+  }
+
+  @deliver(sent)
+  @deliver(@seats[proposer].propose())
+  decision = @seats[proposer].validator.replica.decisions.get(season - 1)
+    else panic("a connected quorum decides in one round")
+  kept = Set.of(decision.statement.checkpoint.kept)
+  verdicts = @attempts.map((action, attempt) => Verdict {
+    line: attempt.line,
+    is_kept: kept.has(action),
+    left_out_by: @committee.members.filter(member => {
+      reports.get(member) is some(report) and not report.endorsed.has(action)
+    }),
+  })
+
+  @announcements.push(:decision(decision))
+  @attempts.clear()
+  @contenders.clear()
+  Closing { season, verdicts }
+}
+
+// Delivers messages between validators, and all that they lead to.
+fn Stage.deliver(edit self, take in_flight: List<Envelope>) {
+  while not in_flight.is_empty() {
+    for envelope in replace(edit in_flight, []) {
+      :validator(member) = envelope.to else panic("only validators take part in a close")
+      in_flight.append(@seats[member].hear(envelope.from, envelope.message))
+    }
+  }
 }
 
 fn Stage.honest_members(self) -> List<ValidatorId> {

@@ -79,3 +79,54 @@ test "a certificate that's sent while everyone is cut reaches each one as it joi
     stage.join(member)
   }
 }
+
+test "a hidden final action is kept, whoever lies and whoever is cut" {
+  liar: ValidatorId = each(0..6)
+  absent: ValidatorId = each(0..6)
+  var stage = Stage.new(Cast { liar })
+  expect stage.show(1, to_bo, everyone[..5], is_hidden: true).is_final
+  expect not stage.show(2, to_cy, everyone).is_final
+
+  stage.cut(absent)
+  present = everyone.filter(member => member != absent)
+  closing = stage.close() else panic("five are enough")
+  expect closing.verdicts.map(verdict => (verdict.line, verdict.is_kept)) == [(1, true), (2, false)]
+  expect closing.verdicts[0].left_out_by == present.filter(member => member == liar or member == 5)
+  expect stage.knowers(to_bo) == present
+
+  stage.join(absent)
+  expect stage.knowers(to_bo) == everyone and stage.season() == 2
+}
+
+test "a close uses every connected report, so one more can drop a request" {
+  var stage = Stage.new(Cast {})
+  _ = stage.show(1, to_bo, [0, 1, 2])
+  is_cut = each(false, true)
+  if is_cut { stage.cut(5) }
+  expect stage.close()?.verdicts
+    == [Verdict { line: 1, is_kept: is_cut, left_out_by: if is_cut { [3, 4] } else { [3, 4, 5] } }]
+}
+
+test "with too few connected, the season stays open" {
+  var stage = Stage.new(Cast {})
+  for member in [0, 1] { stage.cut(member) }
+  _ = stage.show(1, to_bo, everyone)
+  expect stage.close() is none
+
+  stage.join(0)
+  expect stage.show(2, to_bo, everyone).is_final
+  expect stage.close()
+    == Closing { season: 1, verdicts: [Verdict { line: 1, is_kept: true, left_out_by: [] }] }
+}
+
+test "seasons close past several cut leaders, who catch up on all of them" {
+  var stage = Stage.new(Cast { validators: 11, liar: 4 })
+  for member in [2, 3] { stage.cut(member) }
+  for season in 1..=12 {
+    expect stage.show(season, craft(ann, number: season), stage.committee.members).is_final
+    expect stage.close()?.season == season
+  }
+
+  for member in [2, 3] { stage.join(member) }
+  expect stage.show(13, craft(ann, 13), [2, 3]).endorsers == [2, 3]
+}
