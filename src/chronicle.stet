@@ -3,18 +3,36 @@ import ./actions { Action, PieceId, Version }
 import ./audit { Violation }
 import ./campaign { Campaign }
 import ./freezes { Freeze }
-import ./ledger { outputs }
+import ./ledger { Ledger, outputs }
 import ./names
+import ./wiretap { Sighting }
+
+// What a finished run leaves, whether it was simulated or scripted.
+pub data Record {
+  ledger: read Ledger,
+  sightings: read Map<Action, Sighting>,
+  freezes: List<Freeze>,
+  time_unit: Str,  // what the sightings' times count
+}
 
 pub fn chronicle(campaign: Campaign, violations: [Violation]) -> Text {
-  freezes = campaign.freezes()
-  sections = [
-    setup(campaign),
-    seasons(campaign),
-    histories(campaign, freezes),
-    freeze_list(campaign, freezes),
-    verdict(violations),
-  ]
+  record = Record {
+    ledger: campaign.ledger(),
+    sightings: campaign.wiretap.sightings,
+    freezes: campaign.freezes(),
+    time_unit: "tick",
+  }
+
+  with_ending([setup(campaign), seasons(campaign)], record, violations)
+}
+
+// Prints these sections, and then the pieces, the freezes and the audit.
+pub fn with_ending(
+  take opening: List<List<Text>>,
+  record: Record,
+  violations: [Violation],
+) -> Text {
+  sections = opening + [histories(record), freeze_list(record), verdict(violations)]
   sections.map(lines => lines.join("\n") + "\n").join("\n")
 }
 
@@ -49,46 +67,46 @@ fn seasons(campaign: Campaign) -> List<Text> {
   lines
 }
 
-fn histories(campaign: Campaign, freezes: [Freeze]) -> List<Text> {
-  ledger = campaign.ledger()
+fn histories(record: Record) -> List<Text> {
+  ledger = record.ledger
   var pieces = Set<PieceId>()
   for version, _ in ledger.pieces { pieces.add(version.piece) }
   for action in ledger.applied.list() { pieces.extend(action.inputs.map(input => input.piece)) }
 
   var frozen_in = Map<Version, List<Size>>()
-  for freeze in freezes {
+  for freeze in record.freezes {
     for version in freeze.versions { frozen_in.get_or_insert(version, []).push(freeze.season) }
   }
 
   var lines: List<Text> = ["Pieces"]
   for piece in pieces.keys().sorted_by(piece => (piece.forge, piece.serial)) {
-    lines.append(history(campaign, piece, frozen_in))
+    lines.append(history(record, piece, frozen_in))
   }
 
   lines
 }
 
 // Follows a piece from its first version to where it is now.
-fn history(campaign: Campaign, piece: PieceId, frozen_in: Map<Version, List<Size>>) -> List<Text> {
-  ledger = campaign.ledger()
+fn history(record: Record, piece: PieceId, frozen_in: Map<Version, List<Size>>) -> List<Text> {
+  ledger = record.ledger
   var version = Version { piece, number: 1 }
-  var rows: List<Text> = [first_row(campaign, piece)]
+  var rows: List<Text> = [first_row(record, piece)]
   loop {
     if frozen_in.get(version) is some(seasons) {
       for season in seasons {
-        outcome = fate(campaign, version, season)
+        outcome = fate(record, version, season)
         rows.push(row("", "season {season}", "frozen, then {outcome} by the checkpoint"))
       }
     }
 
     action = ledger.applied.holder(version) else break
     if not outputs(action).has(version.next()) {
-      rows.push(action_row(campaign, "end", action))
+      rows.push(action_row(record, "end", action))
       return ["  {names.piece(piece)}: now part of {names.piece(action.inputs[0].piece)}"] + rows
     }
 
     version = version.next()
-    rows.push(action_row(campaign, "v{version.number}", action))
+    rows.push(action_row(record, "v{version.number}", action))
   }
 
   held = ledger.pieces[version]
@@ -96,19 +114,19 @@ fn history(campaign: Campaign, piece: PieceId, frozen_in: Map<Version, List<Size
   ["  {names.piece(piece)}: owned by {names.player(held.owner)}{strength}"] + rows
 }
 
-fn first_row(campaign: Campaign, piece: PieceId) -> Text {
+fn first_row(record: Record, piece: PieceId) -> Text {
   if piece.is_forge() {
     return row("v1", "at the start", "dealt to {names.player(piece.forge)}")
   }
 
   forge = Version { piece: PieceId { ..piece, serial: 0 }, number: piece.serial }
-  crafting = campaign.ledger().applied.holder(forge) else panic("a piece comes from a forge")
-  action_row(campaign, "v1", crafting)
+  crafting = record.ledger.applied.holder(forge) else panic("a piece comes from a forge")
+  action_row(record, "v1", crafting)
 }
 
-fn action_row(campaign: Campaign, label: Str, action: Action) -> Text {
-  sighting = campaign.wiretap.sightings[action]
-  moment = if sighting.final_at is some(tick) { "tick {tick}" } else { "checkpoint" }
+fn action_row(record: Record, label: Str, action: Action) -> Text {
+  sighting = record.sightings[action]
+  moment = if sighting.final_at is some(at) { "{record.time_unit} {at}" } else { "checkpoint" }
   note = if sighting.final_at is none or sighting.is_published {
     ""
   } else {
@@ -122,23 +140,19 @@ fn row(label: Str, when: Str, what: Str) -> Text {
   "    {label.pad_end(4)} {when.pad_end(21)} {what}"
 }
 
-fn freeze_list(campaign: Campaign, freezes: [Freeze]) -> List<Text> {
-  if freezes.is_empty() { return ["No freezes"] }
+fn freeze_list(record: Record) -> List<Text> {
+  if record.freezes.is_empty() { return ["No freezes"] }
 
   var lines: List<Text> = ["Freezes"]
-  for freeze in freezes {
+  for freeze in record.freezes {
     fates = freeze.versions.map(
-      version => "{names.version(version)} ({fate(campaign, version, freeze.season)})"
+      version => "{names.version(version)} ({fate(record, version, freeze.season)})"
     )
     lines.push("  season {freeze.season}: {fates.join(", ")}")
     for request in freeze.requests {
-      endorsers = campaign.wiretap.sightings[request].endorsers.keys()
-        .sorted()
-        .map(member => names.validator(member))
-      outcome = if campaign.ledger().applied.has(request) { "kept" } else { "dropped" }
-      lines.push(
-        "    {outcome.pad_end(7)}  {names.action(request)}, endorsed by {endorsers.join(" ")}"
-      )
+      endorsers = names.validators(record.sightings[request].endorsers.keys())
+      outcome = if record.ledger.applied.has(request) { "kept" } else { "dropped" }
+      lines.push("    {outcome.pad_end(7)}  {names.action(request)}, endorsed by {endorsers}")
     }
   }
 
@@ -146,8 +160,8 @@ fn freeze_list(campaign: Campaign, freezes: [Freeze]) -> List<Text> {
 }
 
 // What the season's checkpoint did with a frozen version.
-fn fate(campaign: Campaign, version: Version, season: Size) -> Str {
-  is_consumed = campaign.ledger().applied.holder(version)?.season == season
+fn fate(record: Record, version: Version, season: Size) -> Str {
+  is_consumed = record.ledger.applied.holder(version)?.season == season
   if is_consumed { "consumed" } else { "freed" }
 }
 

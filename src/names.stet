@@ -16,6 +16,10 @@ pub fn player(id: PlayerId) -> Text {
 
 pub fn validator(id: ValidatorId) -> Text { "V{id + 1}" }
 
+pub fn validators(ids: [ValidatorId]) -> Text {
+  if ids.is_empty() { "nobody" } else { ids.sorted().map(id => validator(id)).join(" ") }
+}
+
 // A piece is named after the forge that made it, whoever owns it now.
 pub fn piece(id: PieceId) -> Text {
   maker = player(id.forge).lower_ascii()

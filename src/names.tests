@@ -31,3 +31,7 @@ test "a craft with the last possible version still has a name" {
   expect action(Action { season: 1, player: 0, move: :craft, inputs: [last] })
     == "Ann crafts ann-72057594037927936 with ann-forge v72057594037927936"
 }
+
+test "validators are listed by number" {
+  expect validators([9, 1, 10]) == "V2 V10 V11" and validators([]) == "nobody"
+}
