@@ -204,7 +204,7 @@ pub fn Campaign.evidence(self) -> Evidence {
   Evidence { player_count: @settings.players, sightings: @wiretap.sightings, endings }
 }
 
-fn ending_of(replica: Replica, seasons: SeasonCount) -> Ending {
+pub fn ending_of(replica: Replica, seasons: SeasonCount) -> Ending {
   // While the slowest validator catches up, the others may close more seasons, which are empty.
   decisions = replica.decisions[..seasons]
   Ending {

@@ -1,10 +1,12 @@
 // Plays a script's steps through real validators. Nothing is lost or late, and there's no clock.
 import ./actions { Action, Version }
+import ./audit { Evidence }
+import ./campaign { ending_of }
 import ./checkpoints { Report, leader }
 import ./client { signed_request }
 import ./committee { Committee, ValidatorId }
-import ./freezes { Contenders, Endorsements }
-import ./ledger { Refusal }
+import ./freezes { Contenders, Endorsements, Freeze }
+import ./ledger { Ledger, Refusal }
 import ./liar { ScriptedLiar }
 import ./messages { Envelope, Message }
 import ./script { Cast, Request }
@@ -175,4 +177,23 @@ fn Stage.deliver(edit self, take in_flight: List<Envelope>) {
 
 fn Stage.honest_members(self) -> List<ValidatorId> {
   @committee.members.filter(member => member != @cast.liar)
+}
+
+// The rest are for when the script has ended, and everyone has joined.
+
+// The pieces as the first honest validator has them. The audit compares the others'.
+pub fn Stage.ledger(self) -> read Ledger { @seats[@honest_members()[0]].validator.replica.ledger }
+
+pub fn Stage.freezes(self) -> List<Freeze> {
+  Endorsements {
+    sightings: @wiretap.sightings,
+    honest: @honest_members(),
+    quorum: @committee.quorum(),
+  }.freezes()
+}
+
+pub fn Stage.evidence(self) -> Evidence {
+  endings =
+    @honest_members().map(member => ending_of(@seats[member].validator.replica, @season() - 1))
+  Evidence { player_count: @cast.players, sightings: @wiretap.sightings, endings }
 }

@@ -1,0 +1,76 @@
+// Plays a whole script, and words what happened at each step.
+import ./audit { Violation }
+import ./chronicle { Record, with_ending }
+import ./committee { ValidatorId }
+import ./names
+import ./script { Script }
+import ./stage { Closing, Outcome, Reason, Stage }
+
+pub type Performance { pub readonly stage: Stage, lines: List<Text> }
+
+pub fn perform(script: Script) -> Performance {
+  var stage = Stage.new(script.cast), lines = List<Text>()
+  for (line, step) in script.steps {
+    match step {
+      :request(request) => lines.append(outcome_lines(line, stage.request(line, request)))
+      :cut(member) => stage.cut(member)
+      :join(member) => stage.join(member)
+      :close => lines.append(closing_lines("{line}", stage.close()))
+    }
+  }
+
+  for member in 0..script.cast.validators { stage.join(member) }
+  lines.append(closing_lines("end", stage.close()))
+  Performance { stage, lines }
+}
+
+pub fn Performance.transcript(self, violations: [Violation]) -> Text {
+  record = Record {
+    ledger: @stage.ledger(),
+    sightings: @stage.wiretap.sightings,
+    freezes: @stage.freezes(),
+    time_unit: "line",
+  }
+
+  with_ending([@lines], record, violations)
+}
+
+fn outcome_lines(line: Size, outcome: Outcome) -> List<Text> {
+  status = if outcome.is_final { "final" } else { "short" }
+  endorsers = names.validators(outcome.endorsers)
+  var lines: List<Text> = [
+    "{line}: {names.action(outcome.action)}: {status}, endorsed by {endorsers}",
+  ]
+
+  var rows = Map<Text, List<ValidatorId>>()
+  for (member, reason) in outcome.reasons { rows.get_or_insert(wording(reason), []).push(member) }
+  for reason, members in rows { lines.push("  {names.validators(members)}: {reason}") }
+
+  if not outcome.frozen.is_empty() {
+    lines.push("  frozen: {outcome.frozen.map(input => names.version(input)).join(", ")}")
+  }
+
+  lines
+}
+
+fn wording(reason: Reason) -> Text {
+  match reason {
+    :cut_off => "cut off"
+    :refused(:illegal_move) => "illegal move"
+    :refused(:consumed(input)) => "{names.version(input)} is spent"
+    :refused(:unknown(input)) => "{names.version(input)} is unknown"
+    :refused(:not_owner(input, owner)) => "{names.version(input)} is {names.player(owner)}'s"
+    :rival(line) => "rival on line {line}"
+  }
+}
+
+fn closing_lines(label: Str, closing: Closing?) -> List<Text> {
+  closed = closing else return ["{label}: too few to close"]
+  var lines: List<Text> = ["{label}: season {closed.season} closes"]
+  for verdict in closed.verdicts {
+    fate = if verdict.is_kept { "kept" } else { "dropped" }
+    lines.push("  line {verdict.line} {fate}, left out by {names.validators(verdict.left_out_by)}")
+  }
+
+  lines
+}
