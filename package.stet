@@ -2,6 +2,7 @@ stet 55 sha384:26ddffcae810c9e652173bd82c143449b901fbec22662ef3d37be99e9c436ea6b
 
 // All that this program may access. If its code needs more, stet check says what to add.
 limits src/main.stet
+  may read $--play
   // Signatures are simulated, so a node that could issue keys could forge them.
   only src/campaign, src/stage may use src/signatures.issue_key
   // An honest validator only signs through its pledges.

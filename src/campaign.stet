@@ -36,9 +36,10 @@ pub data Settings {
   liar: Lie = :two_faced,          // how one validator lies
   no_liar: Bool = false,           // make every validator honest
   loss: LossPercent = 10,          // the percentage of messages that are lost
+  play: cli.File? = none,          // play this script instead, with no other option
 } where cheaters <= players, "--cheaters is more than --players"
 
-pub Settings is cli.Cli { liar as "--liar" }
+pub Settings is cli.Cli { liar as "--liar", play as "--play FILE" }
 
 // The last players are the ones who cheat.
 pub fn Settings.is_cheater(self, player: PlayerId) -> Bool { player >= @players - @cheaters }

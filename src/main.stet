@@ -1,26 +1,66 @@
-// Simulates a campaign, and prints each piece's history.
+// Simulates a campaign or plays a script, and prints each piece's history.
 import cli
 import io
-import ./audit { Evidence }
+import ./audit { Evidence, Violation }
 import ./campaign { Campaign, Settings }
 import ./chronicle { chronicle }
+import ./performance { Performance, perform }
+import ./script
+
+type Run = simulated(Campaign) | scripted(Performance)
 
 fn main() -> u8 {
   // The run that's printed is the one that's audited, and the audit sets the exit code.
   claim before conclude(played, evidence) { identical(evidence, played.evidence()) }
-  claim campaign.play never called or (last conclude returned code and code == result)
+  claim (campaign.play never called and perform never called)
+    or (last conclude returned code and code == result)
 
-  settings = cli.read<Settings>("pieces") catch e { return cli.report(e) }
-  played = campaign.play(settings)
+  settings = read_settings() catch e { return cli.report(e) }
+  played: Run = if settings.play is some(file) {
+    contents = io.read(file.path()) catch e { return io.report(2, "pieces: {e}") }
+    parsed = script.parse(contents.utf8_lossy()) catch bad {
+      return io.report(2, "pieces: line {bad.number}: {bad.problem.message}")
+    }
+
+    :scripted(perform(parsed))
+  } else {
+    :simulated(campaign.play(settings))
+  }
+
   conclude(played, played.evidence())
 }
 
+fn read_settings() -> Settings {
+  // The settings can't show whether an option was given with its default value.
+  args = Env.args()
+  has_script = args.any(arg => arg == "--play" or arg.starts_with("--play="))
+  if has_script and args.size > (if args[0] == "--play" { 2 } else { 1 }) {
+    fail cli.invalid("pieces", "--play takes one file, and no other option")
+  }
+
+  cli.read<Settings>("pieces")
+}
+
+fn Run.evidence(self) -> Evidence {
+  match self {
+    :simulated(played) => played.evidence()
+    :scripted(played) => played.stage.evidence()
+  }
+}
+
+fn Run.text(self, violations: [Violation]) -> Text {
+  match self {
+    :simulated(played) => chronicle(played, violations)
+    :scripted(played) => played.transcript(violations)
+  }
+}
+
 // Audits the run and prints it. Returns the exit code.
-fn conclude(played: Campaign, evidence: Evidence) -> u8 {
+fn conclude(played: Run, evidence: Evidence) -> u8 {
   claim result == 3 or result == if audit.violations(evidence).is_empty() { 0 } else { 1 }
 
   violations = audit.violations(evidence)
-  io.with_stdout(add => add(chronicle(played, violations))) catch e {
+  io.with_stdout(add => add(played.text(violations))) catch e {
     return io.report(3, "pieces: the output is incomplete: {e}")
   }
 

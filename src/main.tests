@@ -1,5 +1,5 @@
 // These tests run the real main on a simulated machine.
-import server/scenarios { run_command }
+import server/scenarios { run_command, write_file }
 import ./samples { ann, bo, forge, give }
 import ./wiretap { Sighting }
 
@@ -72,7 +72,7 @@ fn main_with_double_spend() -> u8 {
   played = campaign.play(Settings { seasons: 1, players: 2 })
   var evidence = played.evidence()
   evidence.sightings[give(ann, [forge(ann)], bo)] = Sighting { is_requested: true, final_at: 1 }
-  conclude(played, evidence)
+  conclude(:simulated(played), evidence)
 }
 
 test "a failed audit prints each violation, and exits with 1" with scenarios {
@@ -83,5 +83,69 @@ test "a failed audit prints each violation, and exits with 1" with scenarios {
       "Audit FAILED: a version of a piece was consumed by two final actions",
       "Audit FAILED: a checkpoint dropped a final action",
     ]
+  })
+}
+
+test "a script is played, and its end closes the season" with scenarios {
+  with_tool(() => {
+    write_file("script.txt", "players 2\nBo gives bo-forge v1 to Ann\n")
+    printed = run_command(each("--play script.txt", "--play=script.txt"))
+    expect printed.exit_code == 0 and printed.stderr == ""
+    expect printed.stdout.lines() == [
+      "2: Bo gives bo-forge v1 to Ann: final, endorsed by V1 V2 V3 V4 V5 V6",
+      "end: season 1 closes",
+      "  line 2 kept, left out by nobody",
+      "",
+      "Pieces",
+      "  ann-forge: owned by Ann",
+      "    v1   at the start          dealt to Ann",
+      "  bo-forge: owned by Ann",
+      "    v1   at the start          dealt to Bo",
+      "    v2   season 1, line 2      Bo gives bo-forge v1 to Ann",
+      "",
+      "No freezes",
+      "",
+      "Audit passed",
+    ]
+  })
+}
+
+test "a script's first wrong line is named, and nothing is played" with scenarios {
+  with_tool(() => {
+    write_file(
+      "script.txt",
+      "players 2\nAnn crafts ann-1 with ann-forge v1\n\nAnn gives ann-1 v1 to Cy\ncut V7\n",
+    )
+    refused = run_command("--play script.txt")
+    expect refused.exit_code == 2 and refused.stdout == ""
+    expect refused.stderr == "pieces: line 4: there's no such player\n"
+  })
+}
+
+test "bytes that aren't UTF-8 make a step malformed, but not a comment" with scenarios {
+  with_tool(() => {
+    write_file("script.txt", concat(["# caf", [u8(0xe9)], "\nclose", [u8(0xe9)]]))
+    refused = run_command("--play script.txt")
+    expect refused.exit_code == 2 and refused.stderr.starts_with("pieces: line 2: ")
+  })
+}
+
+test "--play needs a readable file, and no other option" with scenarios {
+  with_tool(() => {
+    write_file("script.txt", "close\n")
+    refused = run_command(
+      each(
+        "--play",
+        "--play missing.txt",
+        "--play .",
+        "--play script.txt --seed 1",
+        "--no-liar --play script.txt",
+        "--play=script.txt --players=4",
+        "--play script.txt --help",
+        "--play script.txt --play script.txt",
+        "--play script.txt script.txt",
+      )
+    )
+    expect refused.exit_code == 2 and refused.stdout == "" and refused.stderr != ""
   })
 }

@@ -12,3 +12,11 @@ code=0
 code=0
 "$PROGRAM" > /dev/full 2> err || code=$?
 [ "$code" = 3 ]
+
+echo close > script
+"$PROGRAM" --play script > out
+grep -qx 'end: season 2 closes' out
+
+code=0
+"$PROGRAM" --play script > /dev/full 2> err || code=$?
+[ "$code" = 3 ]
