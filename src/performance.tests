@@ -1,5 +1,7 @@
+import ./actions { Action, Version }
 import ./audit { violations }
 import ./script { parse }
+import ./script_model { random_script }
 
 fn expect_transcript(script: Str, expected: Str) {
   played = perform(parse(script))
@@ -343,4 +345,56 @@ test "with eleven validators, a cut one can tip a checkpoint" {
     """
 
   expect_transcript(script, expected)
+}
+
+type CommitteeSize = Size where 6 <= it <= 12
+
+test "any script prints what the model does, and passes the audit" (
+  seed: Int,
+  size: CommitteeSize,
+  has_liar: Bool,
+) {
+  model = random_script(seed, size, has_liar, step_count: 60)
+  played = perform(parse(model.script.join("\n")))
+  expect played.lines == model.printed
+  expect played.transcript(violations(played.stage.evidence())).ends_with("\nAudit passed\n")
+}
+
+test "the random scripts reach every kind of row" {
+  printed = List
+    .filled_by(20, seed => {
+      random_script(seed, size: 6, has_liar: true, step_count: 60).printed.join("\n")
+    })
+    .join("\n")
+
+  for words in [
+    ": final", ": short", "cut off", "illegal move", "is spent", "is unknown", "is Bo's",
+    "rival on", "frozen: ", " kept", " dropped", "too few to close",
+  ] {
+    expect printed.contains(words)
+  }
+}
+
+// This reads only the printed rows, and knows nothing of how a checkpoint is worked out.
+test "a request that's called final is kept, and no version is in two that are kept" (
+  seed: Int,
+  size: CommitteeSize,
+  has_liar: Bool,
+) {
+  script = parse(random_script(seed, size, has_liar, step_count: 60).script.join("\n"))
+  requests = Map.of_pairs(script.steps.filter_map(((line, step)) => {
+    if step is :request(request) { ("{line}", request.action(1)) } else { none }
+  }))
+
+  var final = Set<Action>(), spent = Set<Version>()
+  for row in perform(script).lines {
+    if row.contains(": final, ") { final.add(requests[row.cut(':').0]) }
+    if row.words().list() is ["line", line, "dropped,", ..] { expect not final.has(requests[line]) }
+    if row.words().list() is ["line", line, "kept,", ..] {
+      final.swap_remove(requests[line])
+      for input in requests[line].inputs { expect spent.add(input) }
+    }
+  }
+
+  expect final.is_empty()
 }
