@@ -1,0 +1,51 @@
+#!/bin/sh
+# Scripts of ten thousand lines finish in seconds. The limit is many times what each needs.
+set -eu
+
+# Takes a name, an awk program that prints the script, and a row that has to be in the output.
+try() {
+  awk '
+    function craft(n) { return "Ann crafts ann-" n " with ann-forge v" n }
+    BEGIN { '"$2"' }
+  ' > script
+  timeout 30 "$PROGRAM" --play script > out && grep -qxF "$3" out && grep -qx 'Audit passed' out || {
+    echo "failed or took over 30 seconds: $1"
+    exit 1
+  }
+}
+
+try 'one long season that a validator misses' '
+  print "cut V1"
+  for (n = 1; n < 10000; n++) print craft(n)
+' '  line 10000 kept, left out by V1'
+
+try 'many seasons that a validator misses' '
+  print "cut V3"
+  for (n = 1; n <= 5000; n++) print craft(n) ", hidden\nclose"
+' 'end: season 5001 closes'
+
+try 'many freezes in one season' '
+  for (n = 1; n <= 3334; n++) {
+    print craft(n)
+    print "Ann gives ann-" n " v1 to Bo, shown to V1 V2 V3\nAnn gives ann-" n " v1 to Cy"
+  }
+' '  season 1: ann-3334 v1 (freed)'
+
+try 'one piece frozen in every season' '
+  for (n = 1; n <= 3334; n++) {
+    print "Ann gives ann-forge v1 to Bo, shown to V1 V2 V3\nAnn gives ann-forge v1 to Cy\nclose"
+  }
+' '  season 3334: ann-forge v1 (freed)'
+
+try 'a liar that endorses many rivals' '
+  print "liar V2\nvalidators 16\nplayers 1000"
+  for (n = 1; n < 10000; n++) print "Ann gives ann-forge v1 + ann-" n " v1 to Bo"
+' '10002: Ann gives ann-forge v1 + ann-9999 v1 to Bo: short, endorsed by V2'
+
+try 'a thousand pieces in one request' '
+  for (n = 1; n <= 1000; n++) print craft(n)
+  printf "Ann combines ann-1 v1"
+  for (n = 2; n <= 1000; n++) printf " + ann-%d v1", n
+  print ", shown to V1 V2 V3"
+  for (n = 0; n < 9000; n++) print "Ann gives ann-" (n % 1000 + 1) " v1 to Bo"
+' '  frozen: ann-1000 v1'
