@@ -42,6 +42,9 @@ fn read_settings() -> Settings {
 }
 
 fn Run.evidence(self) -> Evidence {
+  claim if self is :simulated(played) { identical(result, played.evidence()) }
+  claim if self is :scripted(played) { identical(result, played.stage.evidence()) }
+
   match self {
     :simulated(played) => played.evidence()
     :scripted(played) => played.stage.evidence()

@@ -4,12 +4,27 @@ import ./actions { Action }
 import ./liar { ScriptedLiar }
 import ./messages { Envelope, Message, Outbox }
 import ./signatures { Node }
-import ./validator { Validator }
+import ./validator { Validator, is_on_record }
 
 pub type Seat {
   pub readonly validator: Validator,
   pub readonly liar: ScriptedLiar?,
   cut_after: Size? = none,  // while it's cut, how many of the announcements it has heard
+}
+  claim every method { @continues(old self) }
+
+// True if it's the same validator, no more or less honest, and it has forgotten nothing.
+pub spec fn Seat.continues(self, earlier: Seat) -> Bool {
+  (@liar is none) == (earlier.liar is none)
+    and @validator.pledges.continues(earlier.validator.pledges)
+}
+
+// True if a seat that was cut hasn't changed at all or sent anything, and an honest one has sent
+// only what its pledges recorded.
+spec fn Seat.may_have_sent(self, before: Seat, sent: [Envelope]) -> Bool {
+  (if before.is_cut() { identical(self, before) and sent.size == 0 } else { not @is_cut() })
+    and (@liar is not none
+      or every envelope in sent { is_on_record(@validator.pledges, envelope.message) })
 }
 
 pub fn Seat.new(take validator: Validator, take liar: ScriptedLiar?) -> Seat {
@@ -20,6 +35,8 @@ pub fn Seat.is_cut(self) -> Bool { @cut_after is not none }
 
 // `announcements` has every certificate and checkpoint that's been sent so far.
 pub fn Seat.cut(edit self, announcements: [Message]) {
+  claim @is_cut() and identical(@validator, old @validator) and identical(@liar, old @liar)
+
   if not @is_cut() { @cut_after = announcements.size }
 }
 
@@ -32,6 +49,11 @@ pub fn Seat.join(edit self, announcements: [Message]) {
 
 // This and the next two return what it sends.
 pub fn Seat.hear(edit self, from: Node, message: Message) -> List<Envelope> {
+  claim @may_have_sent(old self, result)
+  claim if message is :request(_) | :final(_) {
+    @validator.pledges.season == old @validator.pledges.season
+  }
+
   if @is_cut() { return [] }
 
   var outbox = Outbox.new(@validator.pledges.signer())
@@ -41,6 +63,8 @@ pub fn Seat.hear(edit self, from: Node, message: Message) -> List<Envelope> {
 }
 
 pub fn Seat.report(edit self, round: Size) -> List<Envelope> {
+  claim @may_have_sent(old self, result)
+
   if @is_cut() { return [] }
 
   var outbox = Outbox.new(@validator.pledges.signer())
@@ -49,6 +73,8 @@ pub fn Seat.report(edit self, round: Size) -> List<Envelope> {
 }
 
 pub fn Seat.propose(edit self) -> List<Envelope> {
+  claim @may_have_sent(old self, result)
+
   if @is_cut() { return [] }
 
   var outbox = Outbox.new(@validator.pledges.signer())
@@ -61,8 +87,19 @@ fn Seat.send(self, take outbox: Outbox) -> List<Envelope> {
   outbox.envelopes.map(envelope => Envelope { ..envelope, message: liar.tamper(envelope.message) })
 }
 
+// True if it has ever signed an endorsement of the action.
+pub spec fn Seat.has_signed(self, action: Action) -> Bool {
+  if @liar is some(liar) {
+    liar.endorsed.has(action)
+  } else {
+    @validator.pledges.endorsements.has(action)
+  }
+}
+
 // Asks the validator's own record about an action of the current season.
 pub fn Seat.has_endorsed(self, action: Action) -> Bool {
+  claim if action.season >= @validator.pledges.season { result == @has_signed(action) }
+
   if @liar is some(liar) {
     liar.endorsed.has(action)
   } else {

@@ -44,6 +44,33 @@ pub type Stage {
   attempts: Map<Action, Attempt> = Map(),  // this season's, in order
   contenders: Contenders = Map(),
 }
+  // The safety proofs need one validator in each seat with the same committee, and few enough
+  // liars.
+  claim @seats.size == @committee.members.size and @committee.max_liars() >= 1
+  claim every member, seat in @seats {
+    seat.validator.pledges.signer() == :validator(member)
+      and identical(seat.validator.pledges.committee, @committee)
+      and (seat.liar is not none) == (member == @cast.liar)
+  }
+  // They also need each validator's record to last: none is ever replaced or rolled back.
+  claim every method { continues_all(old @seats, @seats) }
+
+spec fn continues_all(before: [Seat], after: [Seat]) -> Bool {
+  after.size == before.size and every member, seat in before { after[member].continues(seat) }
+}
+
+spec fn keeps_seasons(before: [Seat], after: [Seat]) -> Bool {
+  after.size == before.size and every member, seat in before {
+    after[member].validator.pledges.season == seat.validator.pledges.season
+  }
+}
+
+// True if every validator that was cut is just as it was, so it has signed and learned nothing.
+spec fn leaves_cut_alone(before: [Seat], after: [Seat]) -> Bool {
+  after.size == before.size and every member, seat in before {
+    if seat.is_cut() { identical(after[member], seat) }
+  }
+}
 
 pub fn Stage.new(cast: Cast) -> Stage {
   committee = Committee.new(cast.validators)
@@ -61,11 +88,32 @@ pub fn Stage.season(self) -> Size {
   @seats.map(seat => seat.validator.pledges.season).max() else panic("a committee has members")
 }
 
-pub fn Stage.cut(edit self, member: ValidatorId) { @seats[member].cut(@announcements) }
+pub fn Stage.cut(edit self, member: ValidatorId) {
+  claim @seats[member].is_cut() and leaves_cut_alone(old @seats, @seats)
 
-pub fn Stage.join(edit self, member: ValidatorId) { @seats[member].join(@announcements) }
+  @seats[member].cut(@announcements)
+}
+
+pub fn Stage.join(edit self, member: ValidatorId) {
+  claim every other, seat in @seats { other == member or identical(seat, (old @seats)[other]) }
+
+  @seats[member].join(@announcements)
+}
 
 pub fn Stage.request(edit self, line: Size, request: Request) -> Outcome {
+  claim result.action == request.action((old self).season())
+  claim leaves_cut_alone(old @seats, @seats)
+
+  // It lists just the validators that really endorsed, and is final just if they're a quorum.
+  claim every member: ValidatorId {
+    result.endorsers.has(member)
+      == (member < @seats.size and @seats[member].has_signed(result.action))
+  }
+
+  claim result.is_final
+    == (@committee.members.count(member => @seats[member].has_signed(result.action))
+      >= @committee.quorum())
+
   action = request.action(@season())
   shown_to = @committee.members.filter(member => request.is_shown_to(member))
   @collect_endorsements(line, action, shown_to)
@@ -74,19 +122,27 @@ pub fn Stage.request(edit self, line: Size, request: Request) -> Outcome {
   reasons = shown_to
     .filter(member => not @seats[member].has_endorsed(action))
     .map(member => (member, @reason(@seats[member], action)))
-  endorsers = @committee.members.filter(member => @seats[member].has_endorsed(action))
-  is_final = endorsers.size >= @committee.quorum()
-  if is_final and not request.is_hidden { @publish(line, action) }
+  if not request.is_hidden { @publish_if_final(line, action) }
 
-  Outcome { action, is_final, endorsers, reasons, frozen: @frozen_inputs(action) }
+  frozen = @frozen_inputs(action)
+  endorsers = @committee.members.filter(member => @seats[member].has_endorsed(action))
+  prove every seat in @seats { seat.has_endorsed(action) == seat.has_signed(action) }
+  prove endorsers.size == @committee.members.count(member => @seats[member].has_signed(action))
+  Outcome { action, is_final: endorsers.size >= @committee.quorum(), endorsers, reasons, frozen }
 }
 
 fn Stage.collect_endorsements(edit self, line: Size, action: Action, shown_to: [ValidatorId]) {
+  claim leaves_cut_alone(old @seats, @seats) and keeps_seasons(old @seats, @seats)
+  claim continues_all(old @seats, @seats)
+
   player: Node = :player(action.player)
   message = signed_request(issue_key(player), action)
   @wiretap.observe(message, line)
   edit attempt = @attempts.get_or_insert(action, Attempt { line })
   for member in shown_to {
+    invariant leaves_cut_alone(old @seats, @seats) and keeps_seasons(old @seats, @seats)
+    invariant continues_all(old @seats, @seats)
+
     // A validator may also ask for a certificate, but only a hidden one can be missing.
     for reply in @seats[member].hear(player, message) {
       @wiretap.observe(reply.message, line)
@@ -107,12 +163,20 @@ fn Stage.reason(self, seat: Seat, action: Action) -> Reason {
   panic("a fair request is endorsed unless a rival came first")
 }
 
-fn Stage.publish(edit self, line: Size, action: Action) {
-  certificate = @attempts[action].endorsements.certify(@committee, action)
-    else panic("a validator sends the player each endorsement that it signs")
+fn Stage.publish_if_final(edit self, line: Size, action: Action) {
+  claim leaves_cut_alone(old @seats, @seats) and keeps_seasons(old @seats, @seats)
+  claim continues_all(old @seats, @seats)
+
+  certificate = @attempts[action].endorsements.certify(@committee, action) else return
   message: Message = :final(certificate)
   @wiretap.observe(message, line)
-  for edit seat in @seats { _ = seat.hear(:player(action.player), message) }
+  for member in @committee.members {
+    invariant leaves_cut_alone(old @seats, @seats) and keeps_seasons(old @seats, @seats)
+    invariant continues_all(old @seats, @seats)
+
+    _ = @seats[member].hear(:player(action.player), message)
+  }
+
   @announcements.push(message)
 }
 
@@ -131,6 +195,10 @@ fn Stage.frozen_inputs(edit self, action: Action) -> List<Version> {
 
 // Ends the season with every connected validator's report, or returns none if there are too few.
 pub fn Stage.close(edit self) -> Closing? {
+  claim leaves_cut_alone(old @seats, @seats)
+  claim (result is none) == ((old @seats).count(seat => not seat.is_cut()) < @committee.quorum())
+  claim if result is none { identical(self, old self) }
+
   if @seats.count(seat => not seat.is_cut()) < @committee.quorum() { return none }
 
   // A round whose leader is cut could only time out, so they all skip it.
@@ -140,7 +208,11 @@ pub fn Stage.close(edit self) -> Closing? {
   proposer = leader(@committee, season, round)
 
   var sent = List<Envelope>(), reports = Roll.new<Report>()
-  for member in @committee.members { sent.append(@seats[member].report(round)) }
+  for member in @committee.members {
+    invariant leaves_cut_alone(old @seats, @seats) and continues_all(old @seats, @seats)
+
+    sent.append(@seats[member].report(round))
+  }
 
   for envelope in sent {
     if envelope.message is :report(report) { reports.put(report) }
@@ -167,8 +239,14 @@ pub fn Stage.close(edit self) -> Closing? {
 
 // Delivers messages between validators, and all that they lead to.
 fn Stage.deliver(edit self, take in_flight: List<Envelope>) {
+  claim leaves_cut_alone(old @seats, @seats) and continues_all(old @seats, @seats)
+
   while not in_flight.is_empty() {
+    invariant leaves_cut_alone(old @seats, @seats) and continues_all(old @seats, @seats)
+
     for envelope in replace(edit in_flight, []) {
+      invariant leaves_cut_alone(old @seats, @seats) and continues_all(old @seats, @seats)
+
       :validator(member) = envelope.to else panic("only validators take part in a close")
       in_flight.append(@seats[member].hear(envelope.from, envelope.message))
     }
@@ -193,6 +271,13 @@ pub fn Stage.freezes(self) -> List<Freeze> {
 }
 
 pub fn Stage.evidence(self) -> Evidence {
+  // The audit gets every endorsement that was sent, and each honest validator's own ending.
+  claim identical(result.sightings, @wiretap.sightings) and result.player_count == @cast.players
+  claim result.endings.size == @honest_members().size
+  claim every at, member in @honest_members() {
+    identical(result.endings[at], ending_of(@seats[member].validator.replica, @season() - 1))
+  }
+
   endings =
     @honest_members().map(member => ending_of(@seats[member].validator.replica, @season() - 1))
   Evidence { player_count: @cast.players, sightings: @wiretap.sightings, endings }

@@ -185,11 +185,15 @@ fn Validator.count_at_round(self, round: Size) -> Size {
 pub fn Validator.enter_round(edit self, round: Size, edit outbox: Outbox) {
   require round > @pledges.round
 
+  claim if (old self).stands_by(old outbox) { @stands_by(outbox) }
+
   @round = Round {}
   @announce(:report(@pledges.enter_round(round)), edit outbox)
 }
 
 pub fn Validator.propose_if_leader(edit self, edit outbox: Outbox) {
+  claim if (old self).stands_by(old outbox) { @stands_by(outbox) }
+
   if @round.has_proposed or @pledges.signer() != @current_leader() { return }
 
   proposal = @pledges.propose(@reports) else return
