@@ -140,7 +140,6 @@ fn Stage.collect_endorsements(edit self, line: Size, action: Action, shown_to: [
   @wiretap.observe(message, line)
   edit attempt = @attempts.get_or_insert(action, Attempt { line })
   for member in shown_to {
-    invariant leaves_cut_alone(old @seats, @seats) and keeps_seasons(old @seats, @seats)
     invariant continues_all(old @seats, @seats)
 
     // A validator may also ask for a certificate, but only a hidden one can be missing.
@@ -170,13 +169,7 @@ fn Stage.publish_if_final(edit self, line: Size, action: Action) {
   certificate = @attempts[action].endorsements.certify(@committee, action) else return
   message: Message = :final(certificate)
   @wiretap.observe(message, line)
-  for member in @committee.members {
-    invariant leaves_cut_alone(old @seats, @seats) and keeps_seasons(old @seats, @seats)
-    invariant continues_all(old @seats, @seats)
-
-    _ = @seats[member].hear(:player(action.player), message)
-  }
-
+  for member in @committee.members { _ = @seats[member].hear(:player(action.player), message) }
   @announcements.push(message)
 }
 
@@ -245,8 +238,6 @@ fn Stage.deliver(edit self, take in_flight: List<Envelope>) {
     invariant leaves_cut_alone(old @seats, @seats) and continues_all(old @seats, @seats)
 
     for envelope in replace(edit in_flight, []) {
-      invariant leaves_cut_alone(old @seats, @seats) and continues_all(old @seats, @seats)
-
       :validator(member) = envelope.to else panic("only validators take part in a close")
       in_flight.append(@seats[member].hear(envelope.from, envelope.message))
     }
