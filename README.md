@@ -9,6 +9,7 @@ and repeats messages.
     tmp/main
     tmp/main --seed 14 --seasons 2 --players 2 --cheaters 1
     tmp/main --liar denier --validators 11 --loss 40
+    tmp/main --play script.txt
     tmp/main --help
 
 It prints each piece's history, the freezes and an audit of the run. This is part of what the run
@@ -25,13 +26,61 @@ with seed 14 prints:
         kept     Bo combines bo-3 v1 + bo-1 v3, endorsed by V1 V2 V3 V6
 
 A row gives the tick at which a quorum had endorsed the action, or `checkpoint` if the checkpoint
-made it final first. The exit code is 0 if the audit passes, 1 if it fails, 2 for a wrong option and
-3 if output was lost.
+made it final first. The exit code is 0 if the audit passes, 1 if it fails, 2 for a wrong option or
+script, and 3 if output was lost.
 
 Ten thousand seasons take about 10 seconds and 0.8 GB. Every player keeps a whole ledger, so memory
 grows with the square of their number: a thousand take about 4 GB for three seasons. Time grows with
 the cube of the number of validators, and 400 take about 5 seconds. No size is refused for the
 memory that it would need.
+
+## Playing a situation of your own
+`--play FILE` plays a script through the same validators, with no randomness or loss, and says why
+each request failed. It takes no other option.
+
+    # Ann promises one piece to two players.
+    players 3
+    Ann crafts ann-1 with ann-forge v1
+    Ann gives ann-1 v1 to Bo, shown to V1 V2 V3
+    Ann gives ann-1 v1 to Cy
+    close
+
+Blank lines and those that start with `#` are skipped. A script may begin with `players N` (4 by
+default), `validators N` (6) and `liar V3` (none), once each and in any order. That liar endorses
+whatever it's shown, reports no endorsements, and is otherwise honest. The steps follow:
+
+| Step | What it does |
+|-|-|
+| A request, worded as in the histories | Asks every validator to endorse it. If it's then final, its certificate goes to every connected one. A repeat in the same season adds to its endorsers. |
+| … `, shown to V1 V2` | Asks only those. |
+| … `, hidden` | Sends no certificate. This goes last. |
+| `cut V2` | V2 hears and says nothing. |
+| `join V2` | V2 is back, and gets the checkpoints and sent certificates that it missed. |
+| `close` | Ends the season with every connected validator's report, or prints `too few to close`. |
+
+The script's end joins everyone and closes once more. The one above prints:
+
+    3: Ann crafts ann-1 with ann-forge v1: final, endorsed by V1 V2 V3 V4 V5 V6
+    4: Ann gives ann-1 v1 to Bo: short, endorsed by V1 V2 V3
+    5: Ann gives ann-1 v1 to Cy: short, endorsed by V4 V5 V6
+      V1 V2 V3: rival on line 4
+      frozen: ann-1 v1
+    6: season 1 closes
+      line 3 kept, left out by nobody
+      line 4 dropped, left out by V4 V5 V6
+      line 5 dropped, left out by V1 V2 V3
+    end: season 2 closes
+
+The pieces, freezes and audit follow, with line numbers in place of ticks. A validator that's shown a
+request and hasn't endorsed it gets the first reason that applies: `cut off`, `illegal move`, an
+input that `is spent`, `is unknown` or `is Bo's` in its own ledger, or `rival on line 4`. A cut
+validator counts as still able to help a piece that would otherwise be frozen.
+
+Illegal moves and thefts are played. A malformed or misplaced line, an unknown player or validator,
+or a craft that misnames its piece is not: the first such line is named, and nothing is played.
+
+Ten thousand lines take about a tenth of a second with six validators, and about 20 seconds and 3 GB
+with a hundred. Memory also grows with the square of the number of pieces in one request.
 
 ## How it works
 The numbers here are for six validators. In general, fewer than a fifth may lie.
@@ -49,7 +98,8 @@ The numbers here are for six validators. In general, fewer than a fifth may lie.
 
 Start with src/pledges.stet, which has all that a validator may sign and holds its key, and
 src/checkpoints.stet. The nodes are src/validator.stet and src/client.stet, and
-src/campaign.stet runs them. Signatures are simulated by private types, with no cryptography.
+src/campaign.stet runs them. For a script, src/stage.stet runs the validators. Signatures are
+simulated by private types, with no cryptography.
 
 ## What's proved
 ### For the whole campaign
@@ -74,12 +124,24 @@ published that, or if a checkpoint kept it.
 player's or an honest validator's name is something that they really signed, in some season. Private
 types and the limits in package.stet see to that, and no proof follows a signature across the
 network. They also assume that players know the real committee, and that the liars are few enough.
-The simulator's validators are proved to share one committee that can withstand a liar, but that its
-liar speaks for just one seat is only tested.
+A simulation's or a script's validators are proved to share one committee that can withstand a liar,
+but that the liar speaks for just one seat is only tested.
+
+### For a script
+The proofs above cover scripts too, since a script's honest validators sign only through their
+pledges, and are never replaced or rolled back. These hold as well (src/stage.stet, src/seat.stet):
+
+- A request's endorsers are exactly the validators whose own records say that they signed it, and
+  it's final exactly when they make a quorum. That the liar records what it signs, and the wording
+  of the printed line, are only tested.
+- No request, close, cut or other validator's join changes a cut validator at all, and it sends
+  nothing.
+- A close is refused exactly when less than a quorum is connected, and then it changes nothing.
 
 ### For each node
-- Whatever a validator receives, and whenever its clock ticks, it sends an endorsement, a report or
-  a vote only if its pledges signed and recorded it. The record is never dropped or rolled back.
+- Whatever a validator receives, and whenever its clock ticks or a script closes its season, it
+  sends an endorsement, a report or a vote only if its pledges signed and recorded it. The record is
+  never dropped or rolled back.
 - It votes at most once in a round, and only on a quorum of reports from that season and round.
 - Its endorsements lapse only when it has applied their season's checkpoint, with a quorum's votes.
   When it's sent that decision, the next season opens with nothing frozen.
@@ -101,7 +163,8 @@ lines that report it are only tested.
 ## What's checked at run time
 - That a node can apply each certified action and each checkpoint: the moves are legal in its
   ledger, and a checkpoint has the actions that made its actions' inputs. It would panic otherwise.
-- The audit checks the first five rules in NOTES.md at the end of every run.
+- That a script's close decides in one round, and that a validator that didn't endorse has a reason.
+- The audit checks the first five rules in NOTES.md at the end of every run, scripted or not.
 
 ## What's only tested
 - That every season closes, that freed pieces do get used again, and that nobody can freeze an
@@ -112,6 +175,8 @@ lines that report it are only tested.
 - That the liar and the cheaters keep misbehaving in later seasons. The tests also have a liar of
   their own, which replays earlier seasons' messages and signs their proposals again, and a campaign
   with two liars on a network that keeps splitting.
-- That large campaigns finish in seconds (test/sizes.sh).
+- Reading a script, the reasons, the `frozen` rows, a close's rows and catching up after a cut.
+  Random scripts are compared with a slow model (src/script_model.tests).
+- That large campaigns and long scripts finish in seconds (test/sizes.sh, test/long_scripts.sh).
 - The network, the wiretap, finding the freezes, and all that's printed. test/histories.sh works out
   the owners, the strengths and each freeze's outcome again from the printed rows.
