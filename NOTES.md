@@ -1,7 +1,21 @@
 # Notes
 
 ## Open questions
-None.
+**May a replacement forget what an honest validator endorsed in the open season?** The ticket for
+`replace` says that it starts as a fresh install, but also that the old one's endorsements still
+count. If it forgets them, rules 1, 3 and 8 break. Here V1, the liar and the new V2 would all leave
+the final craft out of their reports, so it would be dropped and the forge spent twice:
+
+    liar V6
+    Ann crafts ann-1 with ann-forge v1, shown to V2 V3 V4 V5 V6, hidden
+    replace V2
+    close
+    Ann gives ann-forge v1 to Bo
+
+So for now those endorsements are handed over: the new validator reports them, and refuses their
+rivals. It can't know which of them are final, or whether there's a liar, so it gets them all, even
+in a script where forgetting would have done no harm. That makes replacing an honest validator play
+just as `join` does. The other safe way is for it to sit out the season, which the ticket rules out.
 
 ## Rules that must always hold
 1. Nobody spends a piece twice: each version of a piece is consumed by at most one final action, in
@@ -16,7 +30,8 @@ None.
 7. A script shows only what validators really did: a request is called final exactly when a quorum
    has endorsed it, and a cut validator signs and learns nothing.
 8. No script can spend a version twice, half-apply an action, or make a checkpoint drop a final
-   action, hidden or not.
+   action, hidden or not, however many validators it replaces.
+9. A replaced liar never lies again.
 
 ## Other rules that a user would notice
 - One quorum of endorsements is final, even if it's shown to nobody. A checkpoint can only be sure
@@ -57,4 +72,12 @@ None.
 - A validator that asks a player for a hidden certificate gets no answer.
 - A certificate counts as sent even if every validator is cut at the time.
 - The `frozen` row names a version once, even if an illegal request names it twice.
+- A liar's replacement is handed no endorsements. The liar's still count toward a quorum, but the
+  new validator doesn't report them, may endorse their rivals, and counts as free to in deciding
+  what's frozen. So replacing the liar can thaw a piece.
+- A seat counts once among a request's endorsers, whichever of its validators signed. It then gets no
+  reason, even if the liar's replacement refuses that request.
+- A season's freezes are listed by who was honest as that season ended.
+- A malformed `replace` has its own message. The one for other malformed lines doesn't mention
+  `replace`, since scripts without it have to print what they always did.
 - `--help`, or a second `--play`, counts as another option.
