@@ -9,6 +9,8 @@ import ./validator { Validator, is_on_record }
 pub type Seat {
   pub readonly validator: Validator,
   pub readonly liar: ScriptedLiar?,
+  // What a liar endorsed here before it was replaced. These count, but don't bind the validator.
+  pub readonly liars_legacy: Set<Action> = Set(),
   cut_after: Size? = none,  // while it's cut, how many of the announcements it has heard
 }
   claim every method { @continues(old self) }
@@ -29,6 +31,11 @@ spec fn Seat.may_have_sent(self, before: Seat, sent: [Envelope]) -> Bool {
 
 pub fn Seat.new(take validator: Validator, take liar: ScriptedLiar?) -> Seat {
   Seat { validator, liar }
+}
+
+// Seats a fresh install in place of the liar. It's cut, and has heard nothing, until it joins.
+pub fn Seat.after_liar(take validator: Validator, liar: ScriptedLiar) -> Seat {
+  Seat { validator, liar: none, liars_legacy: liar.endorsed, cut_after: 0 }
 }
 
 pub fn Seat.is_cut(self) -> Bool { @cut_after is not none }
@@ -87,22 +94,24 @@ fn Seat.send(self, take outbox: Outbox) -> List<Envelope> {
   outbox.envelopes.map(envelope => Envelope { ..envelope, message: liar.tamper(envelope.message) })
 }
 
-// True if it has ever signed an endorsement of the action.
+// True if it, or a liar that it replaced, has ever signed an endorsement of the action.
 pub spec fn Seat.has_signed(self, action: Action) -> Bool {
-  if @liar is some(liar) {
-    liar.endorsed.has(action)
-  } else {
-    @validator.pledges.endorsements.has(action)
-  }
+  @liars_legacy.has(action)
+    or if @liar is some(liar) {
+      liar.endorsed.has(action)
+    } else {
+      @validator.pledges.endorsements.has(action)
+    }
 }
 
-// Asks the validator's own record about an action of the current season.
+// Asks the seat's own records about an action of the current season.
 pub fn Seat.has_endorsed(self, action: Action) -> Bool {
   claim if action.season >= @validator.pledges.season { result == @has_signed(action) }
 
-  if @liar is some(liar) {
-    liar.endorsed.has(action)
-  } else {
-    @validator.pledges.endorsed.has(action)
-  }
+  @liars_legacy.has(action)
+    or if @liar is some(liar) {
+      liar.endorsed.has(action)
+    } else {
+      @validator.pledges.endorsed.has(action)
+    }
 }

@@ -43,6 +43,7 @@ pub type Stage {
   announcements: List<Message> = [],       // the certificates and checkpoints that have been sent
   attempts: Map<Action, Attempt> = Map(),  // this season's, in order
   contenders: Contenders = Map(),
+  liar_replaced_in: Size? = none,  // the season
 }
   // The safety proofs need one validator in each seat with the same committee, and few enough
   // liars.
@@ -50,10 +51,14 @@ pub type Stage {
   claim every member, seat in @seats {
     seat.validator.pledges.signer() == :validator(member)
       and identical(seat.validator.pledges.committee, @committee)
-      and (seat.liar is not none) == (member == @cast.liar)
+      and (seat.liar is not none) == (member == @liar())
   }
-  // They also need each validator's record to last: none is ever replaced or rolled back.
-  claim every method { continues_all(old @seats, @seats) }
+  // They also need each honest validator's record to last. Only the liar's is ever given up.
+  claim every method {
+    @seats.size == (old @seats).size and every member, seat in old @seats {
+      @seats[member].continues(seat) or (seat.liar is not none and @seats[member].liar is none)
+    }
+  }
 
 spec fn continues_all(before: [Seat], after: [Seat]) -> Bool {
   after.size == before.size and every member, seat in before { after[member].continues(seat) }
@@ -88,6 +93,10 @@ pub fn Stage.season(self) -> Size {
   @seats.map(seat => seat.validator.pledges.season).max() else panic("a committee has members")
 }
 
+fn Stage.liar(self) -> ValidatorId? {
+  if @liar_replaced_in is none { @cast.liar } else { none }
+}
+
 pub fn Stage.cut(edit self, member: ValidatorId) {
   claim @seats[member].is_cut() and leaves_cut_alone(old @seats, @seats)
 
@@ -96,6 +105,22 @@ pub fn Stage.cut(edit self, member: ValidatorId) {
 
 pub fn Stage.join(edit self, member: ValidatorId) {
   claim every other, seat in @seats { other == member or identical(seat, (old @seats)[other]) }
+
+  @seats[member].join(@announcements)
+}
+
+// Puts a new, honest validator in the seat, and gives it all of the announcements.
+//
+// It has to take over an honest one's pledges, or it could endorse a rival of a final action, or
+// leave that action out of its report. Those and the announcements are all that an honest validator
+// holds between steps, so the old one's state is used, and only what it missed is added.
+pub fn Stage.replace(edit self, member: ValidatorId) {
+  if @seats[member].liar is some(liar) {
+    fresh = Validator.new(issue_key(:validator(member)), @committee, @cast.players)
+    season = @season()
+    @seats[member] = Seat.after_liar(fresh, liar)
+    @liar_replaced_in = season
+  }
 
   @seats[member].join(@announcements)
 }
@@ -245,7 +270,7 @@ fn Stage.deliver(edit self, take in_flight: List<Envelope>) {
 }
 
 fn Stage.honest_members(self) -> List<ValidatorId> {
-  @committee.members.filter(member => member != @cast.liar)
+  @committee.members.filter(member => member != @liar())
 }
 
 // The rest are for when the script has ended, and everyone has joined.

@@ -130,3 +130,70 @@ test "seasons close past several cut leaders, who catch up on all of them" {
   for member in [2, 3] { stage.join(member) }
   expect stage.show(13, craft(ann, 13), [2, 3]).endorsers == [2, 3]
 }
+
+test "a replacement is connected, and has the checkpoints and sent certificates but no hidden one" {
+  var stage = Stage.new(Cast { liar: each(0, 3) })
+  if each(false, true) { stage.cut(3) }
+  _ = stage.show(1, craft(ann), everyone, is_hidden: true)
+  _ = stage.close()
+  _ = stage.show(3, craft(ann, 2), everyone)
+  expect stage.show(4, craft(ann, 3), everyone, is_hidden: true).is_final
+
+  stage.replace(3)
+  expect stage.seats[3].validator.replica.ledger.applied.list()
+    == [craft(ann), craft(ann, 2, season: 2)]
+  expect stage.show(6, craft(ann, 4), [3]).reasons == [(3, :refused(:unknown(forge(ann, 4))))]
+  expect stage.show(7, craft(bo), [3]).endorsers == [3]
+}
+
+test "a final action has no final rival and is kept, whoever lies and whoever is replaced" {
+  var stage = Stage.new(Cast { liar: each(0..6) })
+  expect stage.show(1, to_bo, everyone[..5], is_hidden: each(false, true)).is_final
+  for member in 0..each(1..=6) { stage.replace(member) }
+
+  expect not stage.show(2, to_cy, everyone).is_final
+  expect stage.close()?.verdicts.map(verdict => verdict.is_kept) == [true, false]
+}
+
+test "an honest validator's endorsements bind its replacement until the season closes" {
+  var stage = Stage.new(Cast {})
+  _ = stage.show(1, to_bo, [0])
+  if each(false, true) { stage.cut(0) }
+  for _ in 0..each(1, 2) { stage.replace(0) }
+  expect stage.show(2, to_cy, [0]).reasons == [(0, :rival(1))]
+  expect stage.close()?.verdicts.map(verdict => copy verdict.left_out_by)
+    == [[1, 2, 3, 4, 5], everyone]
+  expect stage.show(3, to_cy, [0]).endorsers == [0]
+}
+
+test "a replacement isn't bound by a season that closed while the old one was cut" {
+  var stage = Stage.new(Cast {})
+  _ = stage.show(1, to_bo, [0])
+  stage.cut(0)
+  _ = stage.close()
+  stage.replace(0)
+  expect stage.show(2, to_cy, [0]).endorsers == [0]
+}
+
+test "a replaced liar's endorsement counts once toward a quorum" {
+  var stage = Stage.new(Cast { liar: 0 })
+  _ = stage.show(1, to_bo, [0, 1, 2, 3])
+  for _ in 0..each(1, 2) { stage.replace(0) }
+  if each(false, true) { expect not stage.show(2, to_bo, [0]).is_final }
+
+  expect stage.show(3, to_bo, [4]).endorsers == [0, 1, 2, 3, 4]
+  expect stage.knowers(to_bo) == everyone
+}
+
+test "the liar's replacement answers and reports by its own record" {
+  var stage = Stage.new(Cast { liar: 0 })
+  _ = stage.show(1, to_bo, [0])
+  stage.replace(0)
+
+  expect stage.show(2, to_cy, [0]).endorsers == [0]
+  expect stage.show(3, craft(ann), [0]).reasons == [(0, :rival(2))]
+  expect stage.show(4, give(bo, [forge(cy)], ann), [0]).endorsers == []
+  expect stage.close()?.verdicts.map(verdict => verdict.left_out_by.has(0))
+    == [true, false, true, true]
+  expect stage.evidence().endings.size == 6
+}
