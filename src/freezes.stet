@@ -70,7 +70,11 @@ fn Endorsements.overlapping(self, at: Int, contenders: Contenders) -> List<Int> 
 }
 
 fn Endorsements.can_be_final(self, at: Int, contenders: Contenders) -> Bool {
-  @sightings.value_at(at).endorsers.size + @count_free(@overlapping(at, contenders)) >= @quorum
+  // A replaced liar's seat may be both an endorser and free, and only counts once.
+  endorsers = @sightings.value_at(at).endorsers
+  positions = @overlapping(at, contenders)
+  more = @honest.count(member => not endorsers.has(member) and not @endorsed_any(member, positions))
+  endorsers.size + more >= @quorum
 }
 
 // How many honest validators have endorsed none of these actions.
@@ -79,5 +83,5 @@ fn Endorsements.count_free(self, positions: [Int]) -> Size {
 }
 
 fn Endorsements.endorsed_any(self, member: ValidatorId, positions: [Int]) -> Bool {
-  positions.any(at => @sightings.value_at(at).endorsers.has(member))
+  positions.any(at => @sightings.value_at(at).binds(member))
 }

@@ -120,6 +120,7 @@ pub fn Stage.replace(edit self, member: ValidatorId) {
     season = @season()
     @seats[member] = Seat.after_liar(fresh, liar)
     @liar_replaced_in = season
+    @wiretap.oust(member)
   }
 
   @seats[member].join(@announcements)
@@ -278,12 +279,16 @@ fn Stage.honest_members(self) -> List<ValidatorId> {
 // The pieces as the first honest validator has them. The audit compares the others'.
 pub fn Stage.ledger(self) -> read Ledger { @seats[@honest_members()[0]].validator.replica.ledger }
 
+// Each season's, by who was honest as it ended.
 pub fn Stage.freezes(self) -> List<Freeze> {
-  Endorsements {
-    sightings: @wiretap.sightings,
-    honest: @honest_members(),
-    quorum: @committee.quorum(),
-  }.freezes()
+  with_liar = @freezes_among(@committee.members.filter(member => member != @cast.liar))
+  since = @liar_replaced_in else return with_liar
+  with_liar.filter(freeze => freeze.season < since)
+    + @freezes_among(@committee.members).filter(freeze => freeze.season >= since)
+}
+
+fn Stage.freezes_among(self, take honest: List<ValidatorId>) -> List<Freeze> {
+  Endorsements { sightings: @wiretap.sightings, honest, quorum: @committee.quorum() }.freezes()
 }
 
 pub fn Stage.evidence(self) -> Evidence {

@@ -197,3 +197,39 @@ test "the liar's replacement answers and reports by its own record" {
     == [true, false, true, true]
   expect stage.evidence().endings.size == 6
 }
+
+test "replacing the liar thaws a piece, but an earlier season's freeze stays listed" {
+  var stage = Stage.new(Cast { liar: 5 })
+  for season in 1..=3 {
+    _ = stage.show(1, to_bo, [0, 1])
+    expect stage.show(2, to_cy, [2, 5]).frozen == [forge(ann)]
+    if season == 2 {
+      stage.replace(5)
+      expect stage.show(3, to_cy, [2]).frozen == []
+    }
+
+    _ = stage.close()
+  }
+
+  expect stage.freezes().map(freeze => freeze.season) == [1, 3]
+}
+
+test "the liar's seat isn't counted twice, as an endorser and as free" {
+  var stage = Stage.new(Cast { liar: 5 })
+  _ = stage.show(1, to_bo, [0, 1, 5])
+  stage.replace(5)
+  expect stage.show(2, to_cy, [2, 3]).frozen == [forge(ann)]
+}
+
+test "a replaced liar's endorsement freezes nothing until its replacement gives it too" {
+  var stage = Stage.new(Cast { liar: 5 })
+  theft = give(bo, [forge(ann)], cy)
+  for action in [theft, to_cy] { _ = stage.show(1, action, [5]) }
+  stage.replace(5)
+  _ = stage.show(2, to_bo, [0, 1])
+  expect stage.show(3, to_cy, [2]).frozen == []
+  expect stage.show(4, to_cy, [5]).frozen == [forge(ann)]
+
+  _ = stage.close()
+  expect stage.freezes() == [Freeze { season: 1, requests: [to_cy, to_bo], versions: [forge(ann)] }]
+}

@@ -13,6 +13,13 @@ pub data Sighting {
   // The liar, or a validator that has fallen behind, may still endorse it after that.
   late_endorsers: Set<ValidatorId> = Set(),
   has_late_quorum: Bool = false,
+  // An endorser whose signature is only a liar's, which has since been replaced.
+  ousted: ValidatorId? = none,
+}
+
+// True if the validator that's now in this seat has to stand by the action.
+pub fn Sighting.binds(self, member: ValidatorId) -> Bool {
+  @endorsers.has(member) and member != @ousted
 }
 
 // True if a quorum has endorsed the action, however late.
@@ -41,8 +48,16 @@ pub fn Wiretap.observe(edit self, message: Message, now: Tick) {
   }
 }
 
+// Notes that all of this seat's endorsements so far were by a liar that has now been replaced.
+pub fn Wiretap.oust(edit self, member: ValidatorId) {
+  for _, edit sighting in @sightings {
+    if sighting.endorsers.has(member) { sighting.ousted = member }
+  }
+}
+
 fn Wiretap.observe_endorsement(edit self, action: Action, member: ValidatorId, now: Tick) {
   edit sighting = @sightings.get_or_insert(action, Sighting {})
+  if sighting.ousted == member { sighting.ousted = none }
   if sighting.endorsers.has(member) { return }
 
   if action.season > @last_ended_season {
