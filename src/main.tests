@@ -122,6 +122,24 @@ test "a script's first wrong line is named, and nothing is played" with scenario
   })
 }
 
+test "a wrong replace, or a setting below one, is named and nothing is played" with scenarios {
+  with_tool(() => {
+    (text, message) = each(
+      ("players 2\nreplace V6\nreplace V7\n", "line 3: there's no such validator"),
+      ("close\nreplace V1 V2\n", "line 2: replace takes exactly one validator"),
+      (
+        "replace V1\nplayers 3\n",
+        "line 2: a setting can only be given once, before the first step",
+      ),
+    )
+
+    write_file("script.txt", text)
+    refused = run_command("--play script.txt")
+    expect refused.exit_code == 2 and refused.stdout == ""
+    expect refused.stderr == "pieces: {message}\n"
+  })
+}
+
 test "bytes that aren't UTF-8 make a step malformed, but not a comment" with scenarios {
   with_tool(() => {
     write_file("script.txt", concat(["# caf", [u8(0xe9)], "\nclose", [u8(0xe9)]]))

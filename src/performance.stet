@@ -15,6 +15,10 @@ pub fn perform(script: Script) -> Performance {
       :request(request) => lines.append(outcome_lines(line, stage.request(line, request)))
       :cut(member) => stage.cut(member)
       :join(member) => stage.join(member)
+      :replace(member) => {
+        stage.replace(member)
+        lines.push("{line}: {names.validator(member)} is replaced")
+      }
       :close => lines.append(closing_lines("{line}", stage.close()))
     }
   }

@@ -25,13 +25,19 @@ pub fn Request.action(self, season: Size) -> Action {
 
 pub fn Request.is_shown_to(self, member: ValidatorId) -> Bool { @shown_to?.has(member) != false }
 
-pub type Step = request(Request) | cut(ValidatorId) | join(ValidatorId) | close
+pub type Step =
+  | request(Request)
+  | cut(ValidatorId)
+  | join(ValidatorId)
+  | replace(ValidatorId)
+  | close
 
 // Each step comes with its line number.
 pub data Script { cast: Cast, steps: List<(Size, Step)> }
 
 pub table Problem     | message: LogLine {
   malformed           | "this isn't a setting, a request, cut, join or close"
+  malformed_replace   | "replace takes exactly one validator"
   misplaced           | "a setting can only be given once, before the first step"
   bad_player_count    | "players must be at least 2, and not too large"
   bad_validator_count | "validators must be at least 6, and not too large"
@@ -68,7 +74,8 @@ pub fn parse(text: Str) -> Script {
 fn Line.keyword(self) -> Str? { @clauses[0].first() }
 
 fn Line.looks_like_step(self) -> Bool {
-  @clauses[0] is ["cut" | "join" | "close", ..] | [_, "crafts" | "combines" | "gives", ..]
+  @clauses[0] is ["cut" | "join" | "replace" | "close", ..]
+    | [_, "crafts" | "combines" | "gives", ..]
 }
 
 fn read_cast(lines: [Line]) -> Cast {
@@ -119,6 +126,8 @@ fn Cast.read_step(self, line: Line) -> Step {
     [["players" | "validators" | "liar", ..], ..] => fail Problem.misplaced
     [["cut", name]] => :cut(@read_validator(name))
     [["join", name]] => :join(@read_validator(name))
+    [["replace", name]] => :replace(@read_validator(name))
+    [["replace", ..], ..] => fail Problem.malformed_replace
     [["close"]] => :close
     else => :request(@read_request(line.clauses))
   }

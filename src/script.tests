@@ -59,6 +59,9 @@ test "a wrong step is refused" {
     ("close, hidden", :malformed),
     ("cut", :malformed),
     ("join V1 V2", :malformed),
+    ("replace", :malformed_replace),
+    ("replace V1 V2", :malformed_replace),
+    ("replace V1, hidden", :malformed_replace),
     ("Ann combines", :malformed),
     ("Ann combines ann-1 v1 +", :malformed),
     ("Ann combines + ann-1 v1", :malformed),
@@ -82,6 +85,8 @@ test "a wrong step is refused" {
     ("Zed combines ann-1 v1 + ann-2 v1", :unknown_player),
     ("cut V7", :unknown_validator),
     ("join V0", :unknown_validator),
+    ("replace V7", :unknown_validator),
+    ("replace Ann", :unknown_validator),
     ("Ann gives ann-1 v1 to Bo, shown to V1 V7", :unknown_validator),
     ("Ann crafts ann-2 with ann-forge v1", :misnamed_piece),
     ("Bo crafts bo-1 with ann-forge v1", :misnamed_piece),
@@ -115,7 +120,7 @@ test "the first wrong line is named, even among the settings" {
 
 const vocabulary: List<Text> = [
   "\n", ",", "+", "#", "players", "validators", "liar", "cut", "close", "Ann", "crafts", "with",
-  "combines", "gives", "to", "shown", "hidden", "ann-1", "ann-forge", "v1", "V1", "7",
+  "combines", "gives", "to", "shown", "hidden", "ann-1", "ann-forge", "v1", "V1", "7", "replace",
 ]
 
 test "any jumble of words is read, or refused at one of its lines" (picks: List<u8>) {
