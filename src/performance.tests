@@ -630,19 +630,25 @@ test "any script prints what the model does, and passes the audit" (
   size: CommitteeSize,
   has_liar: Bool,
 ) {
-  model = random_script(seed, size, has_liar, step_count: 60)
+  model = random_script(seed, size, has_liar, step_count: 60, replaces: each(false, true))
   played = perform(parse(model.script.join("\n")))
   expect played.lines == model.printed
+  listed = played.stage.freezes()
+    .flat_map(freeze => { freeze.versions.map(version => (freeze.season, version)) })
+
+  expect Set.of(listed) == model.frozen
   expect played.transcript(violations(played.stage.evidence())).ends_with("\nAudit passed\n")
 }
 
 test "the random scripts reach every kind of row" {
+  replaces = each(false, true)
   printed = List
     .filled_by(20, seed => {
-      random_script(seed, size: 6, has_liar: true, step_count: 60).printed.join("\n")
+      random_script(seed, size: 6, has_liar: true, step_count: 60, replaces).printed.join("\n")
     })
     .join("\n")
 
+  expect printed.contains("is replaced") == replaces
   for words in [
     ": final", ": short", "cut off", "illegal move", "is spent", "is unknown", "is Bo's",
     "rival on", "frozen: ", " kept", " dropped", "too few to close",
@@ -657,7 +663,8 @@ test "a request that's called final is kept, and no version is in two that are k
   size: CommitteeSize,
   has_liar: Bool,
 ) {
-  script = parse(random_script(seed, size, has_liar, step_count: 60).script.join("\n"))
+  model = random_script(seed, size, has_liar, step_count: 60, replaces: each(false, true))
+  script = parse(model.script.join("\n"))
   requests = Map.of_pairs(script.steps.filter_map(((line, step)) => {
     if step is :request(request) { ("{line}", request.action(1)) } else { none }
   }))

@@ -4,7 +4,12 @@ import random
 import ./actions { Action, Inputs, Move, PieceId, Version }
 import ./names
 
-data Entry { action: Action, line: Size, endorsers: Set<Size> = Set() }
+data Entry {
+  action: Action,
+  line: Size,
+  endorsers: Set<Size> = Set(),
+  backers: Set<Size> = Set(),  // the seats in which an honest validator endorsed it
+}
 
 pub type Model {
   size: Size,
@@ -15,12 +20,19 @@ pub type Model {
   entries: List<Entry> = [],   // this season's requests
   pub readonly script: List<Text>,
   pub readonly printed: List<Text> = [],
+  pub readonly frozen: Set<(Size, Version)> = Set(),  // as each season ended
 }
 
 const player_count = 3
 
 // Writes a random script, and works out what its steps print.
-pub fn random_script(seed: Int, size: Size, has_liar: Bool, step_count: Size) -> Model {
+pub fn random_script(
+  seed: Int,
+  size: Size,
+  has_liar: Bool,
+  step_count: Size,
+  replaces: Bool,
+) -> Model {
   var rng = random.new(seed)
   liar: Size? = if has_liar { rng.below(size) } else { none }
   liar_line = if liar is some(member) { "liar V{member + 1}" } else { "" }
@@ -30,10 +42,21 @@ pub fn random_script(seed: Int, size: Size, has_liar: Bool, step_count: Size) ->
     script: [liar_line, "players {player_count}", "validators {size}"],
   }
 
-  for _ in 0..step_count { model.take_random_step(edit rng) }
+  for _ in 0..step_count {
+    if replaces and rng.chance(0.15) { model.replace(rng.below(size)) }
+    model.take_random_step(edit rng)
+  }
+
   model.cut.clear()
   model.close("end")
   model
+}
+
+fn Model.replace(edit self, member: Size) {
+  @script.push("replace V{member + 1}")
+  @printed.push("{@script.size}: V{member + 1} is replaced")
+  @cut.swap_remove(member)
+  if member == @liar { @liar = none }
 }
 
 fn Model.take_random_step(edit self, edit rng: random.Rng) {
@@ -100,11 +123,11 @@ fn Model.request(edit self, action: Action, shown_to: [Size], is_hidden: Bool) {
 
   var rows = Map<Text, List<Size>>()
   for member in shown_to {
-    if @entries[at].endorsers.has(member) { continue }
     if @objection(member, action) is some(reason) {
-      rows.get_or_insert(reason, []).push(member)
+      if not @entries[at].endorsers.has(member) { rows.get_or_insert(reason, []).push(member) }
     } else {
       @entries[at].endorsers.add(member)
+      if member != @liar { @entries[at].backers.add(member) }
     }
   }
 
@@ -133,7 +156,7 @@ fn Model.objection(self, member: Size, action: Action) -> Text? {
 
   for input in action.inputs {
     for entry in @entries {
-      if entry.endorsers.has(member) and entry.action.inputs.has(input) {
+      if entry.action != action and entry.backers.has(member) and entry.action.inputs.has(input) {
         return "rival on line {entry.line}"
       }
     }
@@ -182,17 +205,17 @@ fn owners(actions: [Action]) -> Map<Version, Size> {
 
 // No action on it, old or new, could reach a quorum without more help from the liar.
 fn Model.is_frozen(self, version: Version) -> Bool {
-  @count_free([version]) < @quorum() and @entries.all(entry => {
+  @free([version]).size < @quorum() and @entries.all(entry => {
     not entry.action.inputs.has(version)
-      or entry.endorsers.size + @count_free(entry.action.inputs) < @quorum()
-      or entry.endorsers.all(member => member == @liar)
+      or entry.endorsers.union(Set.of(@free(entry.action.inputs))).size < @quorum()
+      or entry.backers.is_empty()
   })
 }
 
-fn Model.count_free(self, versions: [Version]) -> Size {
-  @members().count(
+fn Model.free(self, versions: [Version]) -> List<Size> {
+  @members().filter(
     member => member != @liar and not @entries.any(entry => {
-      entry.endorsers.has(member) and entry.action.inputs.any(input => versions.has(input))
+      entry.backers.has(member) and entry.action.inputs.any(input => versions.has(input))
     })
   )
 }
@@ -205,8 +228,12 @@ fn Model.close(edit self, label: Str) {
   }
 
   @printed.push("{label}: season {@season} closes")
+  for input in @entries.flat_map(entry => copy entry.action.inputs) {
+    if @is_frozen(input) { @frozen.add((@season, input)) }
+  }
+
   for entry in replace(edit @entries, []) {
-    lacking = connected.filter(member => member == @liar or not entry.endorsers.has(member))
+    lacking = connected.filter(member => not entry.backers.has(member))
     is_kept = lacking.size <= 2 * @max_liars()
     if is_kept { @settled.push_unique(entry.action) }
     fate = if is_kept { "kept" } else { "dropped" }
