@@ -42,6 +42,11 @@ try 'a liar that endorses many rivals' '
   for (n = 1; n < 10000; n++) print "Ann gives ann-forge v1 + ann-" n " v1 to Bo"
 ' '10002: Ann gives ann-forge v1 + ann-9999 v1 to Bo: short, endorsed by V2'
 
+try 'a replacement after every request' '
+  print "liar V6"
+  for (n = 1; n <= 5000; n++) print craft(n) "\nreplace V" (n < 5000 ? n % 5 + 1 : 6)
+' '  line 10000 kept, left out by V6'
+
 try 'a thousand pieces in one request' '
   for (n = 1; n <= 1000; n++) print craft(n)
   printf "Ann combines ann-1 v1"
