@@ -13,11 +13,13 @@ pub type Seat {
   pub readonly liars_legacy: Set<Action> = Set(),
   cut_after: Size? = none,  // while it's cut, how many of the announcements it has heard
 }
+  claim @liar is none or @liars_legacy.is_empty()
   claim every method { @continues(old self) }
 
 // True if it's the same validator, no more or less honest, and it has forgotten nothing.
 pub spec fn Seat.continues(self, earlier: Seat) -> Bool {
   (@liar is none) == (earlier.liar is none)
+    and identical(@liars_legacy, earlier.liars_legacy)
     and @validator.pledges.continues(earlier.validator.pledges)
 }
 
@@ -48,6 +50,8 @@ pub fn Seat.cut(edit self, announcements: [Message]) {
 }
 
 pub fn Seat.join(edit self, announcements: [Message]) {
+  claim not @is_cut()
+
   heard_count = @cut_after.take() else return
 
   // Its answers would only repeat what the others already know.

@@ -1,10 +1,10 @@
 // Plays a script's steps through real validators. Nothing is lost or late, and there's no clock.
-import ./actions { Action, Version }
+import ./actions { Action, Version, conflict }
 import ./audit { Evidence }
 import ./campaign { ending_of }
 import ./checkpoints { Report, leader }
 import ./client { signed_request }
-import ./committee { Committee, ValidatorId }
+import ./committee { Committee, ValidatorId, quorums_overlap }
 import ./freezes { Contenders, Endorsements, Freeze }
 import ./ledger { Ledger, Refusal }
 import ./liar { ScriptedLiar }
@@ -52,6 +52,7 @@ pub type Stage {
     seat.validator.pledges.signer() == :validator(member)
       and identical(seat.validator.pledges.committee, @committee)
       and (seat.liar is not none) == (member == @liar())
+      and (member == @cast.liar or seat.liars_legacy.is_empty())
   }
   // They also need each honest validator's record to last. Only the liar's is ever given up.
   claim every method {
@@ -75,6 +76,28 @@ spec fn leaves_cut_alone(before: [Seat], after: [Seat]) -> Bool {
   after.size == before.size and every member, seat in before {
     if seat.is_cut() { identical(after[member], seat) }
   }
+}
+
+spec fn Stage.has_signed(self, member: ValidatorId, action: Action) -> Bool {
+  member < @seats.size and @seats[member].has_signed(action)
+}
+
+spec fn Stage.is_final(self, action: Action) -> Bool {
+  @committee.members.count(member => @has_signed(member, action)) >= @committee.quorum()
+}
+
+// Whoever has been replaced, and however often, two rivals are never both final.
+pub proof fn rivals_are_never_both_final(stage: Stage, a: Action, b: Action) {
+  require stage.is_final(a), stage.is_final(b), a.season == b.season
+
+  claim not conflict(a, b)
+
+  quorums_overlap(
+    stage.committee,
+    member => stage.has_signed(member, a),
+    member => stage.has_signed(member, b),
+    member => member == stage.cast.liar,
+  )
 }
 
 pub fn Stage.new(cast: Cast) -> Stage {
@@ -115,6 +138,14 @@ pub fn Stage.join(edit self, member: ValidatorId) {
 // leave that action out of its report. Those and the announcements are all that an honest validator
 // holds between steps, so the old one's state is used, and only what it missed is added.
 pub fn Stage.replace(edit self, member: ValidatorId) {
+  claim @seats[member].liar is none and not @seats[member].is_cut()
+  claim every other, seat in @seats { other == member or identical(seat, (old @seats)[other]) }
+
+  // The old one's endorsements still count.
+  claim every action: Action {
+    if (old @seats)[member].has_signed(action) { @seats[member].has_signed(action) }
+  }
+
   if @seats[member].liar is some(liar) {
     fresh = Validator.new(issue_key(:validator(member)), @committee, @cast.players)
     season = @season()
