@@ -56,6 +56,7 @@ whatever it's shown, reports no endorsements, and is otherwise honest. The steps
 | … `, hidden` | Sends no certificate. This goes last. |
 | `cut V2` | V2 hears and says nothing. |
 | `join V2` | V2 is back, and gets the checkpoints and sent certificates that it missed. |
+| `replace V2` | A new, honest validator takes V2's seat, connected, with every checkpoint and sent certificate. |
 | `close` | Ends the season with every connected validator's report, or prints `too few to close`. |
 
 The script's end joins everyone and closes once more. The one above prints:
@@ -75,6 +76,11 @@ The pieces, freezes and audit follow, with line numbers in place of ticks. A val
 request and hasn't endorsed it gets the first reason that applies: `cut off`, `illegal move`, an
 input that `is spent`, `is unknown` or `is Bo's` in its own ledger, or `rival on line 4`. A cut
 validator counts as still able to help a piece that would otherwise be frozen.
+
+A replaced validator's endorsements still count. If it was honest, the new one is handed those of the
+open season, so it reports them and refuses their rivals. Otherwise a final action could be lost
+(see NOTES.md). If it was the liar, the new one is handed none, and the script has no liar from then
+on. Earlier seasons' freezes are listed as they happened.
 
 Illegal moves and thefts are played. A malformed or misplaced line, an unknown player or validator,
 or a craft that misnames its piece is not: the first such line is named, and nothing is played.
@@ -129,13 +135,19 @@ but that the liar speaks for just one seat is only tested.
 
 ### For a script
 The proofs above cover scripts too, since a script's honest validators sign only through their
-pledges, and are never replaced or rolled back. These hold as well (src/stage.stet, src/seat.stet):
+pledges, which are never dropped or rolled back, even by `replace`. They count the liar's seat as a
+liar's for the whole script, even once it's replaced. These hold as well (src/stage.stet,
+src/seat.stet):
 
-- A request's endorsers are exactly the validators whose own records say that they signed it, and
-  it's final exactly when they make a quorum. That the liar records what it signs, and the wording
-  of the printed line, are only tested.
-- No request, close, cut or other validator's join changes a cut validator at all, and it sends
-  nothing.
+- A request's endorsers are exactly the seats whose own records say that they signed it, and it's
+  final exactly when they make a quorum. That the liar records what it signs, and the wording of the
+  printed line, are only tested.
+- Two rivals in a season are never both final, whoever is replaced and however often.
+- A replacement is connected and honest, the old one's endorsements still count, and no other seat
+  changes. An honest seat never becomes a liar's, and sends no endorsement, report or vote that its
+  pledges didn't record, so a replaced liar never lies again.
+- No request, close, cut, or other validator's join or replacement changes a cut validator at all,
+  and it sends nothing.
 - A close is refused exactly when less than a quorum is connected, and then it changes nothing.
 
 ### For each node
@@ -175,8 +187,8 @@ lines that report it are only tested.
 - That the liar and the cheaters keep misbehaving in later seasons. The tests also have a liar of
   their own, which replays earlier seasons' messages and signs their proposals again, and a campaign
   with two liars on a network that keeps splitting.
-- Reading a script, the reasons, the `frozen` rows, a close's rows and catching up after a cut.
-  Random scripts are compared with a slow model (src/script_model.tests).
+- Reading a script, the reasons, the `frozen` rows, a close's rows and catching up after a cut or a
+  replacement. Random scripts are compared with a slow model (src/script_model.tests).
 - That large campaigns and long scripts finish in seconds (test/sizes.sh, test/long_scripts.sh).
 - The network, the wiretap, finding the freezes, and all that's printed. test/histories.sh works out
   the owners, the strengths and each freeze's outcome again from the printed rows.
