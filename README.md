@@ -134,26 +134,28 @@ A simulation's or a script's validators are proved to share one committee that c
 but that the liar speaks for just one seat is only tested.
 
 ### For a script
-The proofs above cover scripts too, since a script's honest validators sign only through their
-pledges, which are never dropped or rolled back, even by `replace`. They count the liar's seat as a
-liar's for the whole script, even once it's replaced. These hold as well (src/stage.stet,
-src/seat.stet):
+The proofs above cover scripts too. With `replace`, they depend on an honest validator handing over
+its record of what it signed, and wouldn't hold for a replacement that started blank. They don't
+depend on the liar's replacement being honest. These hold as well (src/stage.stet, src/seat.stet):
 
 - A request's endorsers are exactly the seats whose own records say that they signed it, and it's
-  final exactly when they make a quorum. That the liar records what it signs, and the wording of the
-  printed line, are only tested.
+  final exactly when they make a quorum.
 - Two rivals in a season are never both final, whoever is replaced and however often.
 - A replacement is connected and honest, the old one's endorsements still count, and no other seat
-  changes. An honest seat never becomes a liar's, and sends no endorsement, report or vote that its
-  pledges didn't record, so a replaced liar never lies again.
+  changes.
+- A replaced liar never lies again: an honest seat stays honest, and sends only the endorsements,
+  reports and votes that it has on record.
 - No request, close, cut, or other validator's join or replacement changes a cut validator at all,
   and it sends nothing.
 - A close is refused exactly when less than a quorum is connected, and then it changes nothing.
 
-### For each node
-- Whatever a validator receives, and whenever its clock ticks or a script closes its season, it
-  sends an endorsement, a report or a vote only if its pledges signed and recorded it. The record is
-  never dropped or rolled back.
+**Where these proofs stop.** It's only tested that each line is played as it's written, including
+who's shown a request and whether its certificate is hidden, and that the printed rows say what
+happened. That the liar records what it signs is only tested too.
+
+### For each honest node
+- A validator keeps a record of every endorsement, report and vote that it signs, and never sends
+  one that isn't on record. The record is never dropped or rolled back.
 - It votes at most once in a round, and only on a quorum of reports from that season and round.
 - Its endorsements lapse only when it has applied their season's checkpoint, with a quorum's votes.
   When it's sent that decision, the next season opens with nothing frozen.
@@ -168,9 +170,10 @@ src/seat.stet):
   message, and anything else with at most one broadcast, plus a copy for a gift's new owner.
 
 ### For the audit
-It's given the wiretap's record, and an ending from each honest validator's own replica. A run exits
-with 0 only if the audit found nothing. What goes into an ending, what the audit looks for and the
-lines that report it are only tested.
+A run exits with 0 only if the audit found nothing. The audit is given the simulator's record of
+what was sent, and each honest validator's own final state. Making that record, summing up those
+states and choosing which of a script's validators count as honest are only tested. So are what the
+audit looks for and the lines that report it.
 
 ## What's checked at run time
 - That a node can apply each certified action and each checkpoint: the moves are legal in its
