@@ -24,6 +24,18 @@ test "a freeze is printed even if a quorum forms after its checkpoint" with scen
   })
 }
 
+// In season 2, only the liar endorses a gift of cy-2 v1, and four others are still free to.
+test "a simulation lists no freeze that the liar's endorsement could have got past" with scenarios {
+  with_tool(() => {
+    printed = run_command("--seed 1328").stdout
+    expect printed.lines().filter(line => line.contains("cy-2 v1 ("))
+      == ["  season 1: cy-1 v1 (freed), cy-2 v1 (freed)"]
+    expect printed.contains(
+      "season 1              frozen, then freed by the checkpoint\n    v2   season 3, tick 477 "
+    )
+  })
+}
+
 // In season 1, Bo also sends one in Ann's name, and the liar endorses it.
 test "a request in someone else's name isn't counted" with scenarios {
   with_tool(() => {
