@@ -3,6 +3,7 @@ import ./audit { violations }
 import ./checkpoints { Proposal, leader }
 import ./chronicle { chronicle }
 import ./messages { Message }
+import ./script_model { is_hopeless }
 import ./signatures { SigningKey }
 
 test "honest players make every kind of move, and the audit passes" {
@@ -72,6 +73,45 @@ test "a frozen piece is freed, and is used in a later season" {
   expect campaign.freezes().any(freeze => freeze.versions.any(version => {
     campaign.ledger().applied.holder(version) is some(action) and action.season > freeze.season
   }))
+}
+
+// The honest validators that had endorsed nothing on these versions as the season ended.
+fn Campaign.free(self, season: Size, versions: [Version]) -> Set<ValidatorId> {
+  var free = Set.of(@honest_members())
+  for action, sighting in @wiretap.sightings {
+    if action.season == season and action.inputs.any(input => versions.has(input)) {
+      free = free.difference(sighting.endorsers)
+    }
+  }
+
+  free
+}
+
+// No action on it, old or new, could reach a quorum without more help from the liar.
+fn Campaign.was_frozen(self, season: Size, version: Version) -> Bool {
+  final = @ledger().applied.list().filter(action => {
+    action.season < season
+      or (action.season == season and @wiretap.sightings[action].final_at is not none)
+  })
+
+  quorum = @committee.quorum()
+  @free(season, [version]).size < quorum and @wiretap.sightings.all((action, sighting) => {
+    action.season != season
+      or not action.inputs.has(version)
+      or sighting.endorsers.union(@free(season, action.inputs)).size < quorum
+      or not sighting.is_requested
+      or is_hopeless(action, final)
+  })
+}
+
+test "a simulation lists just the versions that were frozen" (seed: Int, liar: Lie, loss: Loss) {
+  campaign = play(Settings { seed, players: 3, cheaters: 3, liar, loss })
+  asked = campaign.wiretap.sightings.keys()
+    .flat_map(action => action.inputs.map(input => (action.season, input)))
+  listed =
+    campaign.freezes().flat_map(freeze => freeze.versions.map(version => (freeze.season, version)))
+  expect Set.of(listed)
+    == Set.of(asked.filter(((season, version)) => campaign.was_frozen(season, version)))
 }
 
 test "the audit notices any one honest validator that ended differently" {

@@ -1,6 +1,6 @@
 import ./actions { Action, Version }
 import ./audit { violations }
-import ./script { parse }
+import ./script { Request, parse }
 import ./script_model { random_script }
 
 fn expect_transcript(script: Str, expected: Str) {
@@ -799,7 +799,8 @@ test "any script prints what the model does, and passes the audit" (
   size: CommitteeSize,
   has_liar: Bool,
 ) {
-  model = random_script(seed, size, has_liar, step_count: 60, replaces: each(false, true))
+  (replaces, is_tight) = (each(false, true), each(false, true))
+  model = random_script(seed, size, has_liar, step_count: 60, replaces, is_tight)
   played = perform(parse(model.script.join("\n")))
   expect played.lines == model.printed
   listed = played.stage.freezes()
@@ -849,4 +850,46 @@ test "a request that's called final is kept, and no version is in two that are k
   }
 
   expect final.is_empty()
+}
+
+// Gives the request every chance but the liar's help: everyone joins, every certificate is sent,
+// and every honest validator is asked.
+fn can_be_made_final(take stage: Stage, earlier: [Request], request: Request) -> Bool {
+  for member in 0..stage.cast.validators { stage.join(member) }
+  for other in earlier {
+    _ = stage.request(0, Request { ..other, shown_to: Set(), is_hidden: false })
+  }
+
+  honest = stage.committee.members.filter(member => stage.seats[member].liar is none)
+  stage.request(0, Request { ..request, shown_to: Set.of(honest) }).is_final
+}
+
+// The validators are the judges here, and no model says what's frozen.
+test "no request on a frozen version can become final without the liar's help" (
+  seed: Int,
+  size: CommitteeSize,
+) {
+  set_time_limit(120s)
+
+  replaces = each(false, true)
+  model = random_script(seed, size, has_liar: true, step_count: 60, replaces, is_tight: true)
+  script = parse(model.script.join("\n"))
+  var stage = Stage.new(script.cast), this_season = List<Request>()
+  for (line, step) in script.steps {
+    match step {
+      :request(request) => {
+        frozen = stage.request(line, request).frozen
+        this_season.push(request)
+        for other in this_season {
+          if other.inputs.any(input => frozen.has(input)) {
+            expect not can_be_made_final(stage, this_season, other)
+          }
+        }
+      }
+      :cut(member) => stage.cut(member)
+      :join(member) => stage.join(member)
+      :replace(member) => stage.replace(member)
+      :close => if stage.close() is not none { this_season.clear() }
+    }
+  }
 }

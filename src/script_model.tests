@@ -14,6 +14,7 @@ data Entry {
 pub type Model {
   size: Size,
   liar: Size?,
+  is_tight: Bool,
   cut: Set<Size> = Set(),
   season: Size = 1,
   settled: List<Action> = [],  // by a sent certificate or a checkpoint
@@ -25,13 +26,15 @@ pub type Model {
 
 const player_count = 3
 
-// Writes a random script, and works out what its steps print.
+// Writes a random script, and works out what its steps print. In a tight one, many requests are
+// shown to just enough validators to win or to block, or to the liar alone.
 pub fn random_script(
   seed: Int,
   size: Size,
   has_liar: Bool,
   step_count: Size,
   replaces: Bool,
+  is_tight: Bool = false,
 ) -> Model {
   var rng = random.new(seed)
   liar: Size? = if has_liar { rng.below(size) } else { none }
@@ -39,6 +42,7 @@ pub fn random_script(
   var model = Model {
     size,
     liar,
+    is_tight,
     script: [liar_line, "players {player_count}", "validators {size}"],
   }
 
@@ -77,13 +81,23 @@ fn Model.take_random_step(edit self, edit rng: random.Rng) {
     }
     else => {
       action = @random_action(edit rng)
-      is_to_all = rng.chance(0.5)
-      shown_to = if is_to_all { @members() } else { rng.sample(@members(), rng.between(1, @size)) }
+      is_to_all = rng.chance(if @is_tight { 0.1 } else { 0.5 })
+      shown_to = if is_to_all { @members() } else { @random_audience(edit rng) }
       is_hidden = rng.chance(0.25)
       audience = if is_to_all { "" } else { ", shown to {names.validators(shown_to)}" }
       @script.push("{names.action(action)}{audience}{if is_hidden { ", hidden" } else { "" }}")
       @request(action, shown_to.sorted(), is_hidden)
     }
+  }
+}
+
+fn Model.random_audience(self, edit rng: random.Rng) -> List<Size> {
+  if not @is_tight { return rng.sample(@members(), rng.between(1, @size)) }
+
+  match rng.below(3) {
+    0 => [@liar else 0]
+    1 => @members()[..@max_liars()]
+    else => @members()[@max_liars()..]
   }
 }
 
@@ -205,10 +219,21 @@ fn owners(actions: [Action]) -> Map<Version, Size> {
 
 // No action on it, old or new, could reach a quorum without more help from the liar.
 fn Model.is_frozen(self, version: Version) -> Bool {
+  with_quorum = @entries.filter(entry => entry.endorsers.size >= @quorum())
+  final = @settled + with_quorum.map(entry => copy entry.action)
   @free([version]).size < @quorum() and @entries.all(entry => {
     not entry.action.inputs.has(version)
       or entry.endorsers.union(Set.of(@free(entry.action.inputs))).size < @quorum()
-      or entry.backers.is_empty()
+      or is_hopeless(entry.action, final)
+  })
+}
+
+// It's illegal, or the other final actions have spent an input or made it another player's.
+pub fn is_hopeless(action: Action, final: [Action]) -> Bool {
+  others = final.filter(other => other != action)
+  not is_legal(action) or action.inputs.any(input => {
+    others.any(other => other.inputs.has(input))
+      or (owners(others).get(input) is some(owner) and owner != action.player)
   })
 }
 
