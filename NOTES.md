@@ -32,6 +32,8 @@ just as `join` does. The other safe way is for it to sit out the season, which t
 8. No script can spend a version twice, half-apply an action, or make a checkpoint drop a final
    action, hidden or not, however many validators it replaces.
 9. A replaced liar never lies again.
+10. Once a version is called frozen, no request on it becomes final before the season closes, unless
+    the liar endorses more or is replaced.
 
 ## Other rules that a user would notice
 - One quorum of endorsements is final, even if it's shown to nobody. A checkpoint can only be sure
@@ -50,6 +52,9 @@ just as `join` does. The other safe way is for it to sit out the season, which t
   is. It closes sooner on a validator that sees more validators closing it than could be liars.
 - A version counts as frozen if, as its season ends, no action on it could reach a quorum without
   more help from the liar. A request that merely ran out of time isn't a freeze.
+- An action that a checkpoint keeps, though it fell short, only counts as final from the next season
+  in deciding what's frozen.
+- A freeze lists only requests that an honest validator endorsed.
 - The histories and the freezes leave out an endorsement that's sent after its season's checkpoint
   was first announced. The audit still counts it.
 - A season's count of requests has every different one that a player signed in their own name, even

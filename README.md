@@ -29,6 +29,12 @@ A row gives the tick at which a quorum had endorsed the action, or `checkpoint` 
 made it final first. The exit code is 0 if the audit passes, 1 if it fails, 2 for a wrong option or
 script, and 3 if output was lost.
 
+A version is frozen when no request on it could reach a quorum without more help from the liar. Even
+one that only the liar endorsed keeps it unfrozen, unless that's forged or illegal, or the final
+actions so far, hidden or not, have spent an input or made it another player's. An input that doesn't
+exist yet is assumed to be one that may still be made. So if it never can be, a version may be stuck
+for the season without being called frozen.
+
 Ten thousand seasons take about 10 seconds and 0.8 GB. Every player keeps a whole ledger, so memory
 grows with the square of their number: a thousand take about 4 GB for three seasons. Time grows with
 the cube of the number of validators, and 400 take about 5 seconds. No size is refused for the
@@ -192,6 +198,8 @@ audit looks for and the lines that report it.
   with two liars on a network that keeps splitting.
 - Reading a script, the reasons, the `frozen` rows, a close's rows and catching up after a cut or a
   replacement. Random scripts are compared with a slow model (src/script_model.tests).
+- That a frozen version can't be spent without the liar's help. In random scripts, the validators are
+  asked to make every request on it final. Simulations' freezes are compared with a slow model.
 - That large campaigns and long scripts finish in seconds (test/sizes.sh, test/long_scripts.sh).
 - The network, the wiretap, finding the freezes, and all that's printed. test/histories.sh works out
   the owners, the strengths and each freeze's outcome again from the printed rows.

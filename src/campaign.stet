@@ -112,7 +112,7 @@ fn Campaign.new(settings: Settings) -> Campaign {
     validators,
     liar,
     network,
-    wiretap: Wiretap.new(committee.quorum()),
+    wiretap: Wiretap.new(committee.quorum(), settings.players),
     players,
   }
 }
@@ -187,6 +187,7 @@ pub fn Campaign.decisions(self) -> [Certificate<Vote>] {
 pub fn Campaign.freezes(self) -> List<Freeze> {
   Endorsements {
     sightings: @wiretap.sightings,
+    holdings: @wiretap.holdings,
     honest: @honest_members(),
     quorum: @committee.quorum(),
   }.freezes()

@@ -2,6 +2,8 @@
 // each season ended.
 import ./actions { Action, Version }
 import ./committee { ValidatorId }
+import ./holdings { Holdings }
+import ./ledger { is_legal }
 import ./wiretap { Sighting }
 
 // Conflicting requests in one season, and the versions that they froze.
@@ -9,23 +11,29 @@ pub data Freeze { season: Size, requests: List<Action>, versions: List<Version> 
 
 pub data Endorsements {
   sightings: read Map<Action, Sighting>,
+  holdings: read Holdings,
   honest: List<ValidatorId>,
   quorum: Size,
 }
 
-// For each season and version, the actions on it that an honest validator endorsed. An action may
-// be large, so it's known here by its position among the sightings.
-pub type Contenders = Map<(Size, Version), List<Int>>
+// The actions on each version in each season. An action may be large, so it's known here by its
+// position among the sightings.
+pub data Contenders {
+  backed: Map<(Size, Version), List<Int>> = Map(),  // An honest validator endorsed these.
+  // Only the liar did. These bind nobody, so they freeze nothing, but they may yet reach a quorum.
+  long_shots: Map<(Size, Version), List<Int>> = Map(),
+}
 
 pub fn Endorsements.freezes(self) -> List<Freeze> {
-  var contenders: Contenders = Map()
+  var contenders = Contenders {}
   for action, _ in @sightings { @update(edit contenders, action) }
 
   var frozen = Map<List<Int>, List<Version>>()
-  for (season, version), positions in contenders {
-    if not @is_frozen(season, version, contenders) { continue }
+  for (season, version) in contenders.backed.keys() {
+    if not @is_frozen(season, version, edit contenders) { continue }
 
     // Versions that are stuck on the same requests make one freeze.
+    positions = contenders.backed[(season, version)]
     involved = Set.of(positions.flat_map(at => @overlapping(at, contenders))).keys()
     frozen.get_or_insert(involved.sorted(), []).push(version)
   }
@@ -38,12 +46,20 @@ pub fn Endorsements.freezes(self) -> List<Freeze> {
   freezes.sorted_by(freeze => freeze.season)
 }
 
-// Makes the action a contender, if an honest validator has endorsed it by now.
+// Makes the action a contender, if it has been endorsed by now and isn't forged or illegal.
 pub fn Endorsements.update(self, edit contenders: Contenders, action: Action) {
   at = @sightings.position(action) else return
-  if not @honest.any(member => @endorsed_any(member, [at])) { return }
-  for input in action.inputs {
-    contenders.get_or_insert((action.season, input), []).push_unique(at)
+  sighting = @sightings.value_at(at)
+  if @honest.any(member => sighting.binds(member)) {
+    for input in action.inputs {
+      contenders.backed.get_or_insert((action.season, input), []).push_unique(at)
+    }
+  } else if sighting.endorsers.size > 0
+      and sighting.is_requested
+      and is_legal(action, @holdings.player_count) {
+    for input in action.inputs {
+      contenders.long_shots.get_or_insert((action.season, input), []).push(at)
+    }
   }
 }
 
@@ -54,18 +70,42 @@ pub fn Endorsements.is_frozen(
   self,
   season: Size,
   version: Version,
-  contenders: Contenders,
+  edit contenders: Contenders,
 ) -> Bool {
-  positions = contenders.get((season, version)) else return false
+  positions = contenders.backed.get((season, version)) else return false
   has_room_for_new_action = @count_free(positions) >= @quorum
-  not has_room_for_new_action and not positions.any(at => @can_be_final(at, contenders))
+  not has_room_for_new_action
+    and not positions.any(at => @can_be_final(at, contenders))
+    and not @has_long_shot(season, version, edit contenders)
 }
 
-// Returns the contenders for any of the action's inputs, including the action itself.
+// True if one could still reach a quorum. The liar may endorse thousands, and one that's hopeless
+// stays so for the season, so it's dropped and not looked at again.
+fn Endorsements.has_long_shot(
+  self,
+  season: Size,
+  version: Version,
+  edit contenders: Contenders,
+) -> Bool {
+  while contenders.long_shots.get((season, version))?.last() is some(at) {
+    if @can_be_final(at, contenders) and not @holdings.rules_out(@sightings.key_at(at)) {
+      return true
+    }
+
+    _ = contenders.long_shots[(season, version)].pop()
+  }
+
+  false
+}
+
+// Returns the backed contenders for any of the action's inputs.
 fn Endorsements.overlapping(self, at: Int, contenders: Contenders) -> List<Int> {
   action = @sightings.key_at(at)
   var positions = Set<Int>()
-  for input in action.inputs { positions.extend(contenders[(action.season, input)]) }
+  for input in action.inputs {
+    if contenders.backed.get((action.season, input)) is some(backed) { positions.extend(backed) }
+  }
+
   positions.keys()
 }
 

@@ -1,10 +1,14 @@
 import ./samples { ann, bo, combine, cy, give, piece }
 
+const dealt = Holdings.new(3)
+
 // Validator 5 is the liar.
-fn freezes_after(endorsed: [(Action, List<ValidatorId>)]) -> List<Freeze> {
-  sightings =
-    Map.of(endorsed, ((action, members)) => (copy action, Sighting { endorsers: Set.of(members) }))
-  Endorsements { sightings, honest: [0, 1, 2, 3, 4], quorum: 5 }.freezes()
+fn freezes_after(endorsed: [(Action, List<ValidatorId>)], forged: [Action] = []) -> List<Freeze> {
+  sightings = Map.of(endorsed, ((action, members)) => {
+    (copy action, Sighting { is_requested: not forged.has(action), endorsers: Set.of(members) })
+  })
+
+  Endorsements { sightings, holdings: dealt, honest: [0, 1, 2, 3, 4], quorum: 5 }.freezes()
 }
 
 const to_bo = give(ann, [piece(ann, 1)], bo)
@@ -26,6 +30,18 @@ test "a request that ran out of time isn't a freeze, whatever else the liar endo
   expect freezes_after([(to_bo, [0, 1]), (to_cy, [5])]) == []
 }
 
+test "a request that only the liar endorsed keeps a piece unfrozen, unless it's forged" {
+  other = give(ann, [piece(ann, 2)], bo)
+  endorsed: List<(Action, List<ValidatorId>)> = [
+    (to_bo, [5]),
+    (other, [1, 2, 3, 4, 5]),
+    (both, [0]),
+  ]
+  expect freezes_after(endorsed) == []
+  expect freezes_after(endorsed, forged: [to_bo])
+    == [Freeze { season: 1, requests: [other, both], versions: [piece(ann, 1)] }]
+}
+
 test "requests in different seasons don't conflict" {
   expect freezes_after([(to_bo, [0, 1]), (Action { ..to_cy, season: 2 }, [2, 3])]) == []
 }
@@ -36,17 +52,22 @@ test "a piece isn't frozen while a quorum could still endorse a new action on it
     (both, Sighting { endorsers: Set.of([5]) }),
   ])
 
-  expect Endorsements { sightings, honest: [0, 1, 2, 3, 4, 5], quorum: 5 }.freezes() == []
+  expect Endorsements {
+    sightings,
+    holdings: dealt,
+    honest: [0, 1, 2, 3, 4, 5],
+    quorum: 5,
+  }.freezes() == []
 }
 
 test "a version can be asked about after each endorsement, and the liar can thaw it" {
-  var sightings = Map<Action, Sighting>(), contenders: Contenders = Map(), answers = List<Bool>()
+  var sightings = Map<Action, Sighting>(), contenders = Contenders {}, answers = List<Bool>()
   for (action, member) in [(to_bo, 0), (to_bo, 1), (to_cy, 5), (to_cy, 4), (to_bo, 5)] {
     sightings.get_or_insert(action, Sighting {}).endorsers.add(member)
-    endorsements = Endorsements { sightings, honest: [0, 1, 2, 3, 4], quorum: 5 }
+    endorsements = Endorsements { sightings, holdings: dealt, honest: [0, 1, 2, 3, 4], quorum: 5 }
     endorsements.update(edit contenders, action)
-    answers.push(endorsements.is_frozen(1, piece(ann, 1), contenders))
-    expect not endorsements.is_frozen(2, piece(ann, 1), contenders)
+    answers.push(endorsements.is_frozen(1, piece(ann, 1), edit contenders))
+    expect not endorsements.is_frozen(2, piece(ann, 1), edit contenders)
   }
 
   expect answers == [false, false, false, true, false]

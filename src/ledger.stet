@@ -117,7 +117,7 @@ pub fn Ledger.refusal(self, action: Action) -> Refusal? {
 }
 
 // Whether the move makes sense for these inputs, whoever owns them.
-fn is_legal(action: Action, player_count: Size) -> Bool {
+pub fn is_legal(action: Action, player_count: Size) -> Bool {
   inputs = action.inputs
 
   // Combining a piece with itself would double its strength.

@@ -42,7 +42,7 @@ pub type Stage {
   pub readonly wiretap: Wiretap,           // It gets line numbers for ticks.
   announcements: List<Message> = [],       // the certificates and checkpoints that have been sent
   attempts: Map<Action, Attempt> = Map(),  // this season's, in order
-  contenders: Contenders = Map(),
+  contenders: Contenders = Contenders {},
   liar_replaced_in: Size? = none,  // the season
 }
   // The safety proofs need one validator in each seat with the same committee, and few enough
@@ -108,7 +108,7 @@ pub fn Stage.new(cast: Cast) -> Stage {
     Seat.new(Validator.new(key, committee, cast.players), liar)
   })
 
-  Stage { cast, committee, seats, wiretap: Wiretap.new(committee.quorum()) }
+  Stage { cast, committee, seats, wiretap: Wiretap.new(committee.quorum(), cast.players) }
 }
 
 // Only a cut validator can be in an earlier season.
@@ -233,6 +233,7 @@ fn Stage.publish_if_final(edit self, line: Size, action: Action) {
 fn Stage.frozen_inputs(edit self, action: Action) -> List<Version> {
   endorsements = Endorsements {
     sightings: @wiretap.sightings,
+    holdings: @wiretap.holdings,
     honest: @honest_members(),
     quorum: @committee.quorum(),
   }
@@ -240,7 +241,7 @@ fn Stage.frozen_inputs(edit self, action: Action) -> List<Version> {
   endorsements.update(edit @contenders, action)
   Set.of(action.inputs)
     .keys()
-    .filter(input => endorsements.is_frozen(action.season, input, @contenders))
+    .filter(input => endorsements.is_frozen(action.season, input, edit @contenders))
 }
 
 // Ends the season with every connected validator's report, or returns none if there are too few.
@@ -281,9 +282,10 @@ pub fn Stage.close(edit self) -> Closing? {
     }),
   })
 
+  @wiretap.observe(:decision(decision), 0)  // It only keeps the times of endorsements.
   @announcements.push(:decision(decision))
   @attempts.clear()
-  @contenders.clear()
+  @contenders = Contenders {}
   Closing { season, verdicts }
 }
 
@@ -319,7 +321,12 @@ pub fn Stage.freezes(self) -> List<Freeze> {
 }
 
 fn Stage.freezes_among(self, take honest: List<ValidatorId>) -> List<Freeze> {
-  Endorsements { sightings: @wiretap.sightings, honest, quorum: @committee.quorum() }.freezes()
+  Endorsements {
+    sightings: @wiretap.sightings,
+    holdings: @wiretap.holdings,
+    honest,
+    quorum: @committee.quorum(),
+  }.freezes()
 }
 
 pub fn Stage.evidence(self) -> Evidence {

@@ -1,4 +1,4 @@
-import ./samples { ann, bo, craft, cy, forge, give }
+import ./samples { ann, bo, craft, cy, forge, give, piece }
 
 const everyone: List<ValidatorId> = [0, 1, 2, 3, 4, 5]
 const to_bo = give(ann, [forge(ann)], bo)
@@ -232,4 +232,30 @@ test "a replaced liar's endorsement freezes nothing until its replacement gives 
 
   _ = stage.close()
   expect stage.freezes() == [Freeze { season: 1, requests: [to_cy, to_bo], versions: [forge(ann)] }]
+}
+
+test "a replaced liar's endorsement keeps a version unfrozen, even if its seat backs a rival" {
+  var stage = Stage.new(Cast { liar: 5 })
+  _ = stage.show(1, craft(ann), everyone)
+  gift = give(ann, [piece(ann, 1)], bo)
+  _ = stage.show(2, gift, [5])
+  stage.replace(5)
+  _ = stage.show(4, craft(ann, 2), [1, 2, 3, 4])
+  both = give(ann, [piece(ann, 1), forge(ann, 2)], cy)
+  expect stage.show(5, both, [0, 5]).frozen == [forge(ann, 2)]
+  expect stage.show(6, gift, [1, 2, 3, 4]).is_final
+}
+
+// Only the liar endorses Ann's gift of a version that Bo may be about to get.
+test "a long shot is judged by what was final as its season ended, and not by the checkpoint" {
+  var stage = Stage.new(Cast { liar: 5 })
+  for number in 1..=2 { _ = stage.show(number, craft(ann, number), everyone) }
+  _ = stage.show(3, give(ann, [piece(ann, 1), piece(ann, 2, 2)], cy), [5])
+  _ = stage.show(4, give(ann, [piece(ann, 1), piece(ann, 2)], cy), [0])
+
+  is_final = each(false, true)
+  audience = if is_final { everyone[1..] } else { everyone[1..5] }
+  _ = stage.show(5, give(ann, [piece(ann, 2)], bo), audience, is_hidden: true)
+  expect stage.close()?.verdicts.last()?.is_kept == true
+  expect stage.freezes().any(freeze => freeze.versions.has(piece(ann, 1))) == is_final
 }

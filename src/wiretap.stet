@@ -1,7 +1,9 @@
 // Watches all that's sent, even what's lost. No node knows this much, but it's what says which
 // actions are really final.
 import ./actions { Action }
+import ./checkpoints { Vote }
 import ./committee { ValidatorId }
+import ./holdings { Holdings }
 import ./messages { Message, Tick }
 
 pub data Sighting {
@@ -29,9 +31,12 @@ pub type Wiretap {
   quorum: Size,
   last_ended_season: Size = 0,  // A season has ended once anyone has sent its decision.
   pub readonly sightings: Map<Action, Sighting> = Map(),
+  pub readonly holdings: Holdings,
 }
 
-pub fn Wiretap.new(quorum: Size) -> Wiretap { Wiretap { quorum } }
+pub fn Wiretap.new(quorum: Size, player_count: Size) -> Wiretap {
+  Wiretap { quorum, holdings: Holdings.new(player_count) }
+}
 
 pub fn Wiretap.observe(edit self, message: Message, now: Tick) {
   match message {
@@ -43,7 +48,7 @@ pub fn Wiretap.observe(edit self, message: Message, now: Tick) {
     }
     :final(certificate) =>
       @sightings.get_or_insert(certificate.statement.value, Sighting {}).is_published = true
-    :decision(decision) => @last_ended_season = max(@last_ended_season, decision.statement.season)
+    :decision(decision) => @observe_decision(decision.statement.value)
     :report(_) | :proposal(_) | :vote(_) | :want_origin(_) | :want_decision(_) => {}
   }
 }
@@ -62,11 +67,22 @@ fn Wiretap.observe_endorsement(edit self, action: Action, member: ValidatorId, n
 
   if action.season > @last_ended_season {
     sighting.endorsers.add(member)
-    if sighting.endorsers.size == @quorum { sighting.final_at = now }
+    if sighting.endorsers.size == @quorum {
+      sighting.final_at = now
+      @holdings.add(action, since: action.season)
+    }
   } else {
     sighting.late_endorsers.add(member)
     if sighting.endorsers.size + sighting.late_endorsers.size == @quorum {
       sighting.has_late_quorum = true
     }
   }
+}
+
+fn Wiretap.observe_decision(edit self, decided: Vote) {
+  if decided.season <= @last_ended_season { return }
+  @last_ended_season = decided.season
+
+  // What fell short and was kept wasn't final until its season had ended.
+  for action in decided.checkpoint.kept { @holdings.add(action, since: decided.season + 1) }
 }

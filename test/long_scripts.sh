@@ -42,6 +42,12 @@ try 'a liar that endorses many rivals' '
   for (n = 1; n < 10000; n++) print "Ann gives ann-forge v1 + ann-" n " v1 to Bo"
 ' '10002: Ann gives ann-forge v1 + ann-9999 v1 to Bo: short, endorsed by V2'
 
+try 'a liar that endorses many hopeless rivals on a frozen piece' '
+  print "liar V6\n" craft(1) "\nAnn gives ann-forge v2 to Bo, shown to V2 V3 V4 V5 V6, hidden"
+  print "Ann gives ann-1 v1 + ann-forge v2 to Cy, shown to V1"
+  for (n = 2; n < 10000; n++) print "Ann gives ann-1 v1 + bo-" n " v1 + bo-forge v1 to Bo"
+' '  season 1: ann-1 v1 (freed)'
+
 try 'a replacement after every request' '
   print "liar V6"
   for (n = 1; n <= 5000; n++) print craft(n) "\nreplace V" (n < 5000 ? n % 5 + 1 : 6)
