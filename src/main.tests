@@ -122,6 +122,25 @@ test "a script is played, and its end closes the season" with scenarios {
   })
 }
 
+test "a bare CR ends a line, so a comment doesn't swallow the steps" with scenarios {
+  with_tool(() => {
+    write_file(
+      "script.txt",
+      "# mine\rplayers 2\r\n\rAnn crafts ann-1 with ann-forge v1\nAnn gives ann-1 v1 to Bo\rclose\r",
+    )
+    printed = run_command("--play script.txt")
+    expect printed.exit_code == 0
+      and printed.stdout.lines().first_items(6) == [
+        "4: Ann crafts ann-1 with ann-forge v1: final, endorsed by V1 V2 V3 V4 V5 V6",
+        "5: Ann gives ann-1 v1 to Bo: final, endorsed by V1 V2 V3 V4 V5 V6",
+        "6: season 1 closes",
+        "  line 4 kept, left out by nobody",
+        "  line 5 kept, left out by nobody",
+        "end: season 2 closes",
+      ]
+  })
+}
+
 test "a script's first wrong line is named, and nothing is played" with scenarios {
   with_tool(() => {
     write_file(
