@@ -16,6 +16,34 @@ test "each step keeps its line number" {
   expect parse(text).steps == [(2, :cut(5)), (5, :join(0)), (6, :close)]
 }
 
+table LineEnd | text: Str {
+  lf          | "\n"
+  crlf        | "\r\n"
+  cr          | "\r"
+}
+
+table Content | text: Str {
+  empty       | ""
+  spaces      | "  "
+  comment     | "# close"
+  step        | "close"
+}
+
+test "every step is read, on its own line's number, however the lines end" (
+  lines: List<(Content, LineEnd)>,
+) {
+  var text = "", expected = List<(Size, Step)>()
+  for at, (content, end) in lines {
+    // A bare CR, an empty line and an LF would just be a CR LF.
+    is_ambiguous = text.ends_with("\r") and content is :empty and end is :lf
+    text.add("{content.text}{if is_ambiguous { "\r\n" } else { end.text }}")
+    if content is :step { expected.push((at + 1, :close)) }
+  }
+
+  expect parse(text).steps == expected
+  expect parse("{text}dance") fails BadLine(bad) and bad.number == lines.size + 1
+}
+
 test "a request may say who sees it, and then that it's hidden" {
   gift = Request { player: ann, move: :give(bo), inputs: [piece(ann, 1, 2), forge(bo)] }
   (options, expected) = each(
