@@ -65,7 +65,7 @@ just as `join` does. The other safe way is for it to sit out the season, which t
   committee is.
 
 ### In a script
-- Extra spaces, CR LF line ends and a byte-order mark are ignored, and a comment may be indented.
+- Extra spaces and a byte-order mark are ignored, and a comment may be indented.
 - Names and numbers are spelled as the histories spell them, so `ann`, `V01`, `ann-0` and `v0` are
   malformed. So is a number above 2^56.
 - A piece that's named after someone who isn't playing counts as an unknown player. Any other piece

@@ -51,9 +51,10 @@ each request failed. It takes no other option.
     Ann gives ann-1 v1 to Cy
     close
 
-Blank lines and those that start with `#` are skipped. A script may begin with `players N` (4 by
-default), `validators N` (6) and `liar V3` (none), once each and in any order. That liar endorses
-whatever it's shown, reports no endorsements, and is otherwise honest. The steps follow:
+A line ends with LF, CR LF or a bare CR, in any mixture. Blank lines and those that start with `#`
+are skipped. A script may begin with `players N` (4 by default), `validators N` (6) and `liar V3`
+(none), once each and in any order. That liar endorses whatever it's shown, reports no endorsements,
+and is otherwise honest. The steps follow:
 
 | Step | What it does |
 |-|-|

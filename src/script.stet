@@ -53,8 +53,10 @@ type Line { number: Size, clauses: List<List<Str>> }
 
 // Fails with the first line that's wrong.
 pub fn parse(text: Str) -> Script {
+  // `lines` doesn't take a bare CR for a line's end.
+  with_lf = text.replace("\r\n", "\n").replace("\r", "\n")
   var lines = List<Line>()
-  for at, line in text.lines() {
+  for at, line in with_lf.lines() {
     if line.is_blank() or line.trim_start().starts_with("#") { continue }
     lines.push(Line { number: at + 1, clauses: line.split(',').map(part => part.words().list()) })
   }
