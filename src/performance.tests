@@ -1,3 +1,4 @@
+import sim
 import ./actions { Action, Version }
 import ./audit { violations }
 import ./script { Request, parse }
@@ -892,4 +893,23 @@ test "no request on a frozen version can become final without the liar's help" (
       :close => if stage.close() is not none { this_season.clear() }
     }
   }
+}
+
+fn crafts(count: Size) -> Text {
+  List.filled_by(count, at => "Ann crafts ann-{at + 1} with ann-forge v{at + 1}\n").join("")
+}
+
+fn bundle(count: Size, number: Size = 1) -> Text {
+  List.filled_by(count, at => "ann-{at + 1} v{number}").join(" + ")
+}
+
+// All that playing and auditing the script asks the heap for, which is more than it ever holds.
+fn bytes_to_play(text: Str) -> Int {
+  script = parse(text)
+  sim.bytes_allocated(() => { expect violations(perform(script).stage.evidence()) == [] })
+}
+
+test "combining pieces takes less memory than crafting them did" {
+  to_craft = bytes_to_play(crafts(500))
+  expect bytes_to_play("{crafts(500)}Ann combines {bundle(500)}") - to_craft < to_craft
 }
