@@ -913,3 +913,23 @@ test "combining pieces takes less memory than crafting them did" {
   to_craft = bytes_to_play(crafts(500))
   expect bytes_to_play("{crafts(500)}Ann combines {bundle(500)}") - to_craft < to_craft
 }
+
+test "whatever becomes of a request, twice the pieces take about twice the memory to play" {
+  is_gift = each(false, true)
+  (before, options, after) = each(
+    ("", "", ""),
+    ("", ", hidden", ""),
+    ("", ", shown to V1 V2 V3 V4", ""),
+    ("", ", shown to V6", "replace V6"),
+    ("cut V1", "", "close\nreplace V6\njoin V1"),
+    ("Ann gives ann-1 v1 to Cy, shown to V1 V2 V3", "", ""),
+  )
+
+  [small, large] = [100, 200].map(count => {
+    request = if is_gift { "gives {bundle(count)} to Bo" } else { "combines {bundle(count)}" }
+    without = "liar V6\n{crafts(count)}{before}\n"
+    bytes_to_play("{without}Ann {request}{options}\n{after}") - bytes_to_play("{without}{after}")
+  }) else panic("there are two sizes")
+
+  expect large < small * 5 / 2
+}
