@@ -36,11 +36,13 @@ pub spec fn overlap(a: Action, b: Action) -> Bool {
 pub spec fn conflict(a: Action, b: Action) -> Bool { a != b and overlap(a, b) }
 
 // Actions of which no two conflict. A validator's endorsements are one such set, and the final
-// actions in a ledger are another.
-pub type ActionSet { holders: Map<Version, Action> = Map() }
+// actions in a ledger are another. An action's inputs share one copy of it, since it may have
+// thousands.
+pub type ActionSet { holders: Map<Version, Frozen<Action>> = Map() }
   // An action holds all of its inputs or none of them, and nothing else.
   claim every version, action in @holders {
-    action.inputs.has(version) and every input in action.inputs { @holders.get(input) == action }
+    action.inputs.has(version)
+      and every input in action.inputs { @holders.get(input)?.value == action.value }
   }
 
 pub fn ActionSet.new() -> ActionSet {
@@ -50,9 +52,11 @@ pub fn ActionSet.new() -> ActionSet {
 }
 
 // Returns the action in this set that uses the version.
-pub fn ActionSet.holder(self, version: Version) -> read Action? { @holders.get(version) }
+pub fn ActionSet.holder(self, version: Version) -> read Action? {
+  (try @holders.get(version)).value
+}
 
-pub fn ActionSet.has(self, action: Action) -> Bool { @holders.get(action.inputs[0]) == action }
+pub fn ActionSet.has(self, action: Action) -> Bool { @holder(action.inputs[0]) == action }
 
 // Adds the action unless it conflicts with a member. Returns whether it's now in the set.
 pub fn ActionSet.add(edit self, action: Action) -> Bool {
@@ -73,20 +77,21 @@ pub fn ActionSet.add(edit self, action: Action) -> Bool {
     @has(other) == ((old self).has(other) or (result and other == action))
   }
 
-  if action.inputs.any(input => @holders.get(input) is some(holder) and holder != action) {
+  if action.inputs.any(input => @holder(input) is some(holder) and holder != action) {
     return false
   }
 
+  shared_copy = Frozen.of(action)
   for at, input in action.inputs {
     invariant every version: Version {
       if action.inputs[..at].has(version) {
-        @holders.get(version) == action
+        @holders.get(version)?.value == action
       } else {
-        @holders.get(version) == (old @holders).get(version)
+        @holders.get(version)?.value == (old @holders).get(version)?.value
       }
     }
 
-    @holders[input] = action
+    @holders[input] = shared_copy
   }
 
   true
@@ -97,7 +102,7 @@ pub fn ActionSet.list(self) -> List<Action> {
   claim every action: Action { result.has(action) == @has(action) }
 
   @holders.filter_map((version, action) => if version == action.inputs[0] {
-    copy action
+    copy action.value
   } else {
     none
   })
