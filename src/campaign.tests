@@ -192,7 +192,8 @@ fn Campaign.finish(edit self) -> List<Envelope> {
 
 // All that's printed after the opening lines, which count the messages.
 fn Campaign.printed_seasons(self) -> Text {
-  printed = chronicle(self, violations(@evidence()))
+  var printed = ""
+  chronicle(self, violations(@evidence()), line => printed.add("{line}\n"))
   printed.cut_text("\n\n").1 else panic("there are several sections")
 }
 

@@ -1,4 +1,5 @@
-// The text that's printed for a finished campaign.
+// The text that's printed for a finished campaign. It's passed to `print` a line at a time and
+// never held whole, since each piece's history repeats every request that the piece was in.
 import ./actions { Action, PieceId, Version }
 import ./audit { Violation }
 import ./campaign { Campaign }
@@ -15,7 +16,7 @@ pub data Record {
   time_unit: Str,  // what the sightings' times count
 }
 
-pub fn chronicle(campaign: Campaign, violations: [Violation]) -> Text {
+pub fn chronicle<E>(campaign: Campaign, violations: [Violation], print: fn(Str) fails E) {
   record = Record {
     ledger: campaign.ledger(),
     sightings: campaign.wiretap.sightings,
@@ -23,17 +24,18 @@ pub fn chronicle(campaign: Campaign, violations: [Violation]) -> Text {
     time_unit: "tick",
   }
 
-  with_ending([setup(campaign), seasons(campaign)], record, violations)
+  for line in setup(campaign) + [""] + seasons(campaign) { print(line) }
+  print_ending(record, violations, print)
 }
 
-// Prints these sections, and then the pieces, the freezes and the audit.
-pub fn with_ending(
-  take opening: List<List<Text>>,
-  record: Record,
-  violations: [Violation],
-) -> Text {
-  sections = opening + [histories(record), freeze_list(record), verdict(violations)]
-  sections.map(lines => lines.join("\n") + "\n").join("\n")
+// Prints the pieces, the freezes and the audit, each after a blank line.
+pub fn print_ending<E>(record: Record, violations: [Violation], print: fn(Str) fails E) {
+  print("")
+  print_histories(record, print)
+  print("")
+  print_freezes(record, print)
+  print("")
+  for line in verdict(violations) { print(line) }
 }
 
 fn setup(campaign: Campaign) -> List<Text> {
@@ -67,7 +69,7 @@ fn seasons(campaign: Campaign) -> List<Text> {
   lines
 }
 
-fn histories(record: Record) -> List<Text> {
+fn print_histories<E>(record: Record, print: fn(Str) fails E) {
   ledger = record.ledger
   var pieces = Set<PieceId>()
   for version, _ in ledger.pieces { pieces.add(version.piece) }
@@ -78,12 +80,10 @@ fn histories(record: Record) -> List<Text> {
     for version in freeze.versions { frozen_in.get_or_insert(version, []).push(freeze.season) }
   }
 
-  var lines: List<Text> = ["Pieces"]
+  print("Pieces")
   for piece in pieces.keys().sorted_by(piece => (piece.forge, piece.serial)) {
-    lines.append(history(record, piece, frozen_in))
+    for line in history(record, piece, frozen_in) { print(line) }
   }
-
-  lines
 }
 
 // Follows a piece from its first version to where it is now.
@@ -140,23 +140,19 @@ fn row(label: Str, when: Str, what: Str) -> Text {
   "    {label.pad_end(4)} {when.pad_end(21)} {what}"
 }
 
-fn freeze_list(record: Record) -> List<Text> {
-  if record.freezes.is_empty() { return ["No freezes"] }
-
-  var lines: List<Text> = ["Freezes"]
+fn print_freezes<E>(record: Record, print: fn(Str) fails E) {
+  print(if record.freezes.is_empty() { "No freezes" } else { "Freezes" })
   for freeze in record.freezes {
     fates = freeze.versions.map(
       version => "{names.version(version)} ({fate(record, version, freeze.season)})"
     )
-    lines.push("  season {freeze.season}: {fates.join(", ")}")
+    print("  season {freeze.season}: {fates.join(", ")}")
     for request in freeze.requests {
       endorsers = names.validators(record.sightings[request].endorsers.keys())
       outcome = if record.ledger.applied.has(request) { "kept" } else { "dropped" }
-      lines.push("    {outcome.pad_end(7)}  {names.action(request)}, endorsed by {endorsers}")
+      print("    {outcome.pad_end(7)}  {names.action(request)}, endorsed by {endorsers}")
     }
   }
-
-  lines
 }
 
 // What the season's checkpoint did with a frozen version.

@@ -51,10 +51,10 @@ fn Run.evidence(self) -> Evidence {
   }
 }
 
-fn Run.text(self, violations: [Violation]) -> Text {
+fn Run.print<E>(self, violations: [Violation], print: fn(Str) fails E) {
   match self {
-    :simulated(played) => chronicle(played, violations)
-    :scripted(played) => played.transcript(violations)
+    :simulated(played) => chronicle(played, violations, print)
+    :scripted(played) => played.print(violations, print)
   }
 }
 
@@ -63,7 +63,7 @@ fn conclude(played: Run, evidence: Evidence) -> u8 {
   claim result == 3 or result == if audit.violations(evidence).is_empty() { 0 } else { 1 }
 
   violations = audit.violations(evidence)
-  io.with_stdout(add => add(played.text(violations))) catch e {
+  io.with_stdout(add => played.print(violations, line => add("{line}\n"))) catch e {
     return io.report(3, "pieces: the output is incomplete: {e}")
   }
 

@@ -1,6 +1,6 @@
 // Plays a whole script, and words what happened at each step.
 import ./audit { Violation }
-import ./chronicle { Record, with_ending }
+import ./chronicle { Record, print_ending }
 import ./committee { ValidatorId }
 import ./names
 import ./script { Script }
@@ -28,7 +28,7 @@ pub fn perform(script: Script) -> Performance {
   Performance { stage, lines }
 }
 
-pub fn Performance.transcript(self, violations: [Violation]) -> Text {
+pub fn Performance.print<E>(self, violations: [Violation], print: fn(Str) fails E) {
   record = Record {
     ledger: @stage.ledger(),
     sightings: @stage.wiretap.sightings,
@@ -36,7 +36,8 @@ pub fn Performance.transcript(self, violations: [Violation]) -> Text {
     time_unit: "line",
   }
 
-  with_ending([@lines], record, violations)
+  for line in @lines { print(line) }
+  print_ending(record, violations, print)
 }
 
 fn outcome_lines(line: Size, outcome: Outcome) -> List<Text> {

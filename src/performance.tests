@@ -4,9 +4,14 @@ import ./audit { violations }
 import ./script { Request, parse }
 import ./script_model { random_script }
 
+fn Performance.transcript(self) -> Text {
+  var printed = ""
+  @print(violations(@stage.evidence()), line => printed.add("{line}\n"))
+  printed
+}
+
 fn expect_transcript(script: Str, expected: Str) {
-  played = perform(parse(script))
-  expect played.transcript(violations(played.stage.evidence())) == "{expected}\n"
+  expect perform(parse(script)).transcript() == "{expected}\n"
 }
 
 test "each kind of refusal has its reason" {
@@ -808,7 +813,7 @@ test "any script prints what the model does, and passes the audit" (
     .flat_map(freeze => { freeze.versions.map(version => (freeze.season, version)) })
 
   expect Set.of(listed) == model.frozen
-  expect played.transcript(violations(played.stage.evidence())).ends_with("\nAudit passed\n")
+  expect played.transcript().ends_with("\nAudit passed\n")
 }
 
 test "the random scripts reach every kind of row" {

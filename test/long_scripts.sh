@@ -53,6 +53,21 @@ try 'a replacement after every request' '
   for (n = 1; n <= 5000; n++) print craft(n) "\nreplace V" (n < 5000 ? n % 5 + 1 : 6)
 ' '  line 10000 kept, left out by V6'
 
+try 'two thousand pieces combined' '
+  for (n = 1; n <= 2000; n++) print craft(n)
+  printf "Ann combines ann-1 v1"
+  for (n = 2; n <= 2000; n++) printf " + ann-%d v1", n
+' '  ann-1: owned by Ann, strength 2000'
+
+try 'thirty pieces passed back and forth' '
+  for (n = 1; n <= 30; n++) print craft(n)
+  for (v = 1; v <= 9970; v++) {
+    printf "%s gives ann-1 v%d", (v % 2 ? "Ann" : "Bo"), v
+    for (n = 2; n <= 30; n++) printf " + ann-%d v%d", n, v
+    print " to " (v % 2 ? "Bo" : "Ann")
+  }
+' '  line 10000 kept, left out by nobody'
+
 try 'a thousand pieces in one request' '
   for (n = 1; n <= 1000; n++) print craft(n)
   printf "Ann combines ann-1 v1"
