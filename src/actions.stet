@@ -26,7 +26,9 @@ pub type Inputs = List<Version> where it.size > 0
 
 // An action is only good for its own season. Otherwise a liar could replay a request that a
 // checkpoint dropped, and freeze the same piece again.
-pub data Action { season: Size, player: PlayerId, move: Move, inputs: Inputs }
+//
+// It may have thousands of inputs and be stored under each, so its copies share the list.
+pub data Action { season: Size, player: PlayerId, move: Move, inputs: Frozen<Inputs> }
 
 // True if these actions want the same version of a piece.
 pub spec fn overlap(a: Action, b: Action) -> Bool {
@@ -36,13 +38,11 @@ pub spec fn overlap(a: Action, b: Action) -> Bool {
 pub spec fn conflict(a: Action, b: Action) -> Bool { a != b and overlap(a, b) }
 
 // Actions of which no two conflict. A validator's endorsements are one such set, and the final
-// actions in a ledger are another. An action's inputs share one copy of it, since it may have
-// thousands.
-pub type ActionSet { holders: Map<Version, Frozen<Action>> = Map() }
+// actions in a ledger are another.
+pub type ActionSet { holders: Map<Version, Action> = Map() }
   // An action holds all of its inputs or none of them, and nothing else.
   claim every version, action in @holders {
-    action.inputs.has(version)
-      and every input in action.inputs { @holders.get(input)?.value == action.value }
+    action.inputs.has(version) and every input in action.inputs { @holders.get(input) == action }
   }
 
 pub fn ActionSet.new() -> ActionSet {
@@ -52,11 +52,9 @@ pub fn ActionSet.new() -> ActionSet {
 }
 
 // Returns the action in this set that uses the version.
-pub fn ActionSet.holder(self, version: Version) -> read Action? {
-  (try @holders.get(version)).value
-}
+pub fn ActionSet.holder(self, version: Version) -> read Action? { @holders.get(version) }
 
-pub fn ActionSet.has(self, action: Action) -> Bool { @holder(action.inputs[0]) == action }
+pub fn ActionSet.has(self, action: Action) -> Bool { @holders.get(action.inputs[0]) == action }
 
 // Adds the action unless it conflicts with a member. Returns whether it's now in the set.
 pub fn ActionSet.add(edit self, action: Action) -> Bool {
@@ -77,21 +75,20 @@ pub fn ActionSet.add(edit self, action: Action) -> Bool {
     @has(other) == ((old self).has(other) or (result and other == action))
   }
 
-  if action.inputs.any(input => @holder(input) is some(holder) and holder != action) {
+  if action.inputs.any(input => @holders.get(input) is some(holder) and holder != action) {
     return false
   }
 
-  shared_copy = Frozen.of(action)
   for at, input in action.inputs {
     invariant every version: Version {
       if action.inputs[..at].has(version) {
-        @holders.get(version)?.value == action
+        @holders.get(version) == action
       } else {
-        @holders.get(version)?.value == (old @holders).get(version)?.value
+        @holders.get(version) == (old @holders).get(version)
       }
     }
 
-    @holders[input] = shared_copy
+    @holders[input] = action
   }
 
   true
@@ -102,7 +99,7 @@ pub fn ActionSet.list(self) -> List<Action> {
   claim every action: Action { result.has(action) == @has(action) }
 
   @holders.filter_map((version, action) => if version == action.inputs[0] {
-    copy action.value
+    copy action
   } else {
     none
   })

@@ -1,18 +1,18 @@
 import ./samples { ann, bo, craft, forge, give, piece }
 
-const gift = give(ann, [forge(ann)], bo)
+fn gift() -> Action { give(ann, [forge(ann)], bo) }
 const final_sighting = Sighting { is_requested: true, final_at: 1 }
 
 // Two validators agree that Ann gave Bo her forge.
 fn clean_run() -> Evidence {
   ending = Ending {
-    checkpoints: [Checkpoint { kept: [gift] }],
+    checkpoints: [Checkpoint { kept: [gift()] }],
     owners: Map.of_pairs([(forge(ann, 2), bo), (forge(bo), bo)]),
   }
 
   Evidence {
     player_count: 2,
-    sightings: Map.of_pairs([(gift, final_sighting)]),
+    sightings: Map.of_pairs([(gift(), final_sighting)]),
     endings: [ending, ending],
   }
 }
@@ -51,7 +51,7 @@ test "a validator with its own checkpoint is caught" {
 
 test "an action that its player never asked for is caught" {
   var evidence = clean_run()
-  evidence.sightings[gift].is_requested = false
+  evidence.sightings[gift()].is_requested = false
   expect violations(evidence) == [:theft]
 }
 
@@ -80,36 +80,36 @@ fn two_seasons(second: [Action]) -> Evidence {
   Evidence { player_count: 2, sightings, endings: [ending, ending] }
 }
 
-const bundle = give(ann, [forge(ann, 2), piece(ann, 1)], bo, season: 2)
+fn bundle() -> Action { give(ann, [forge(ann, 2), piece(ann, 1)], bo, season: 2) }
 
-expect violations(two_seasons([bundle])) == []
+expect violations(two_seasons([bundle()])) == []
 
 test "a double spend is caught on any input, across seasons, and if only checkpoints made it" {
   rival = give(ann, [each(forge(ann), forge(ann, 2), piece(ann, 1))], bo, season: 2)
-  expect violations(two_seasons([bundle, rival])).has(:double_spend)
+  expect violations(two_seasons([bundle(), rival])).has(:double_spend)
 }
 
 test "a piece with the wrong owner is caught" {
-  var evidence = two_seasons([bundle])
+  var evidence = two_seasons([bundle()])
   evidence.endings[each(0, 1)].owners[piece(ann, 1, 2)] = ann
   expect violations(evidence) == [:wrong_pieces]
 }
 
 test "a difference in any one season's checkpoint is caught" {
-  var evidence = two_seasons([bundle])
+  var evidence = two_seasons([bundle()])
   evidence.endings[1].checkpoints[each(0, 1)].kept.clear()
   expect violations(evidence) == [:disagreement]
 }
 
 test "a final action that a later season dropped is caught" {
-  var evidence = two_seasons([bundle])
+  var evidence = two_seasons([bundle()])
   evidence.sightings[craft(bo, 2, season: 2)] = final_sighting
   expect violations(evidence) == [:final_dropped]
 }
 
 test "a kept action that was never even sent is caught" {
-  var evidence = two_seasons([bundle])
-  evidence.sightings.swap_remove(bundle)
+  var evidence = two_seasons([bundle()])
+  evidence.sightings.swap_remove(bundle())
   expect violations(evidence) == [:theft]
 }
 

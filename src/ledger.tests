@@ -33,8 +33,8 @@ test "each kind of bad action is refused" {
     give(ann, [piece(ann, 1), piece(ann, 2), piece(ann, 1)], bo),
     give(ann, [piece(ann, 1)], ann),
     give(ann, [piece(ann, 1)], 3),
-    Action { ..craft(ann), inputs: [piece(ann, 1)] },
-    Action { ..craft(ann), inputs: [forge(ann, 3), piece(ann, 1)] },
+    Action { ..craft(ann), inputs: Frozen.of([piece(ann, 1)]) },
+    Action { ..craft(ann), inputs: Frozen.of([forge(ann, 3), piece(ann, 1)]) },
   )
 
   expect ledger.refusal(illegal) == :illegal_move
@@ -65,7 +65,7 @@ test "only crafting adds strength, and nothing else is lost" (steps: List<(Seat,
 
     recent = versions.last_items(8)
     inputs = picks.map(pick => recent[pick % recent.size])
-    action = Action { season: 1, player, move, inputs }
+    action = Action { season: 1, player, move, inputs: Frozen.of(inputs) }
     ledger.apply(action) catch _ { continue }
 
     if kind is :craft { crafted += 1 }

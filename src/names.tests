@@ -28,7 +28,7 @@ test "no other spelling is read" {
 
 test "a craft with the last possible version still has a name" {
   last = Version { piece: PieceId { forge: 0, serial: 0 }, number: 1 << 56 }
-  expect action(Action { season: 1, player: 0, move: :craft, inputs: [last] })
+  expect action(Action { season: 1, player: 0, move: :craft, inputs: Frozen.of([last]) })
     == "Ann crafts ann-72057594037927936 with ann-forge v72057594037927936"
 }
 

@@ -96,7 +96,12 @@ fn Player.random_action(edit self, piece: Version) -> Action {
 }
 
 fn Player.action(self, move: Move, take inputs: Inputs) -> Action {
-  Action { season: @client.replica.season(), player: @client.player, move, inputs }
+  Action {
+    season: @client.replica.season(),
+    player: @client.player,
+    move,
+    inputs: Frozen.of(inputs),
+  }
 }
 
 fn Player.someone_else(edit self) -> PlayerId {

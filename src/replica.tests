@@ -9,20 +9,20 @@ fn Replica.hear(edit self, message: Message) -> List<Message> {
   outbox.envelopes.map(envelope => envelope.message)
 }
 
-const gift = give(ann, [piece(ann, 2)], bo)
+fn gift() -> Action { give(ann, [piece(ann, 2)], bo) }
 
 test "certificates that arrive backward are fetched, applied and then served" {
   var replica = new_replica()
-  expect replica.hear(:final(certified(gift))) is [:want_origin(first)] and first == piece(ann, 2)
+  expect replica.hear(:final(certified(gift()))) is [:want_origin(first)] and first == piece(ann, 2)
   expect replica.hear(:final(certified(craft(ann, 2)))) is [:want_origin(second)]
     and second == forge(ann, 2)
   expect replica.ledger.applied.list() == []
 
   expect replica.hear(:final(certified(craft(ann)))).is_empty()
-  expect replica.hear(:final(certified(gift))).is_empty()
-  expect replica.ledger.applied.list() == [craft(ann), craft(ann, 2), gift]
+  expect replica.hear(:final(certified(gift()))).is_empty()
+  expect replica.ledger.applied.list() == [craft(ann), craft(ann, 2), gift()]
   expect replica.hear(:want_origin(piece(ann, 2, 2))) is [:final(served)]
-    and served.statement.value == gift
+    and served.statement.value == gift()
 }
 
 test "a certificate's sender is asked only about that one, and a tick asks about them all" {
@@ -33,7 +33,7 @@ test "a certificate's sender is asked only about that one, and a tick asks about
   }
 
   // What this one lacks is already waiting here.
-  expect replica.hear(:final(certified(gift))).is_empty()
+  expect replica.hear(:final(certified(gift()))).is_empty()
 
   var outbox = Outbox.new(:player(bo))
   replica.tick(resend_interval, edit outbox)
@@ -56,7 +56,7 @@ test "a checkpoint supplies what a node missed, in any order" {
   _ = replica.hear(:final(certified(craft(ann))))
   expect replica.hear(:want_decision(each(0, 1, 2))).is_empty()
 
-  _ = replica.hear(:decision(certified(keeping([gift, craft(ann, 2), craft(ann)]))))
+  _ = replica.hear(:decision(certified(keeping([gift(), craft(ann, 2), craft(ann)]))))
   expect replica.season() == 2
   expect replica.ledger.owned_by(bo) == [forge(bo), piece(ann, 2, 2)]
   expect replica.hear(:want_decision(1)) is [:decision(_)]

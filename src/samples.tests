@@ -16,15 +16,15 @@ pub fn piece(maker: PlayerId, serial: Size, number: Size = 1) -> Version {
 
 // The player crafts with this version of the forge that they were dealt.
 pub fn craft(player: PlayerId, number: Size = 1, season: Size = 1) -> Action {
-  Action { season, player, move: :craft, inputs: [forge(player, number)] }
+  Action { season, player, move: :craft, inputs: Frozen.of([forge(player, number)]) }
 }
 
 pub fn combine(player: PlayerId, take inputs: Inputs, season: Size = 1) -> Action {
-  Action { season, player, move: :combine, inputs }
+  Action { season, player, move: :combine, inputs: Frozen.of(inputs) }
 }
 
 pub fn give(player: PlayerId, take inputs: Inputs, to: PlayerId, season: Size = 1) -> Action {
-  Action { season, player, move: :give(to), inputs }
+  Action { season, player, move: :give(to), inputs: Frozen.of(inputs) }
 }
 
 // The statement, signed by all of a committee of this size.

@@ -20,7 +20,7 @@ pub data Request {
 
 // A request's season isn't known until it's played, since a close may fail.
 pub fn Request.action(self, season: Size) -> Action {
-  Action { season, player: @player, move: @move, inputs: @inputs }
+  Action { season, player: @player, move: @move, inputs: Frozen.of(@inputs) }
 }
 
 pub fn Request.is_shown_to(self, member: ValidatorId) -> Bool { @shown_to?.has(member) != false }

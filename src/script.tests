@@ -74,7 +74,7 @@ test "any action reads back from its wording, legal or not" (
   }
 
   inputs = picks.map(((maker, serial, number)) => piece(maker, serial, number))
-  action = Action { season: 1, player, move, inputs }
+  action = Action { season: 1, player, move, inputs: Frozen.of(inputs) }
   expect parse("players 30\n{names.action(action)}").steps is [(2, :request(request))]
     and request.action(1) == action
 }

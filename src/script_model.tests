@@ -121,7 +121,7 @@ fn Model.random_action(self, edit rng: random.Rng) -> Action {
     :give(rng.below(player_count))
   }
 
-  Action { season: @season, player, move, inputs }
+  Action { season: @season, player, move, inputs: Frozen.of(inputs) }
 }
 
 fn Model.members(self) -> List<Size> { List.filled_by(@size, member => member) }

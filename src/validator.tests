@@ -56,40 +56,40 @@ fn is_cut_off(envelope: Envelope, member: Size) -> Bool {
   envelope.from == :validator(member) or envelope.to == :validator(member)
 }
 
-const to_bo = give(ann, [forge(ann)], bo)
-const to_cy = give(ann, [forge(ann)], cy)
+fn to_bo() -> Action { give(ann, [forge(ann)], bo) }
+fn to_cy() -> Action { give(ann, [forge(ann)], cy) }
 
 test "a piece that's frozen by an even split can be used in the next season" {
   var bench = Bench.new()
-  expect bench.ask([0, 1, 2], to_bo) == 3
-  expect bench.ask(everyone, to_cy) == 3
+  expect bench.ask([0, 1, 2], to_bo()) == 3
+  expect bench.ask(everyone, to_cy()) == 3
   expect bench.ask(everyone, craft(ann)) == 0
 
   bench.run(season_length + 10, _ => false)
   expect bench.decision(everyone).checkpoint.kept == []
-  expect bench.ask(everyone, to_bo) == 0
+  expect bench.ask(everyone, to_bo()) == 0
   expect bench.ask(everyone, craft(ann, season: 2)) == 6
 }
 
 test "a final action that nobody published is kept, whoever is cut off" {
   var bench = Bench.new()
-  expect bench.ask([5], to_cy) == 1
-  expect bench.ask(everyone, to_bo) == 5
+  expect bench.ask([5], to_cy()) == 1
+  expect bench.ask(everyone, to_bo()) == 5
 
   absent = each(0..6)
   present = everyone.filter(member => member != absent)
   bench.run(season_length + 100, envelope => is_cut_off(envelope, absent))
-  expect bench.decision(present).checkpoint.kept == [to_bo]
+  expect bench.decision(present).checkpoint.kept == [to_bo()]
   expect bench.decision(present).round == if absent == 2 { 2 } else { 1 }
 
   bench.run(20, _ => false)
-  expect bench.decision(everyone).checkpoint.kept == [to_bo]
+  expect bench.decision(everyone).checkpoint.kept == [to_bo()]
   expect bench.ask(everyone, craft(ann, season: 2)) == 0
 }
 
 test "a decision that only one validator saw is repeated by the next leader" {
   var bench = Bench.new()
-  expect bench.ask([0, 1, 2], to_bo) == 3
+  expect bench.ask([0, 1, 2], to_bo()) == 3
 
   // With all six reports the gift is ruled out, but only validator 5 hears the votes.
   bench.run(season_length + 10, envelope => {
