@@ -171,6 +171,22 @@ test "a wrong replace, or a setting below one, is named and nothing is played" w
   })
 }
 
+test "an error says what's really wrong with the line" with scenarios {
+  with_tool(() => {
+    (line, words) = each(
+      ("Ann gives ann-1 v1 to Bo shown to V1", "to Bo[, shown to V1 V2 ...][, hidden]"),
+      ("Ann crafts ann-1 with ann-forge v0", "ann-forge v1[, shown to V1 V2 ...][, hidden]"),
+      ("Ann gives ann-1 v1 to Zed", "no such player: Zed"),
+      ("swap V1", "replace"),
+    )
+
+    write_file("script.txt", "close\n{line}\n")
+    refused = run_command("--play script.txt")
+    expect refused.exit_code == 2 and refused.stdout == ""
+    expect refused.stderr.starts_with("pieces: line 2: ") and refused.stderr.contains(words)
+  })
+}
+
 test "bytes that aren't UTF-8 make a step malformed, but not a comment" with scenarios {
   with_tool(() => {
     write_file("script.txt", concat(["# caf", [u8(0xe9)], "\nclose", [u8(0xe9)]]))
