@@ -125,6 +125,48 @@ test "a wrong step is refused" {
     and bad == BadLine { number: 3, problem }
 }
 
+// What's said about a script of this one line, or none if it's right.
+fn complaint(words: [Str]) -> Text? {
+  _ = parse(words.join(" ")) catch bad { return "{bad.problem.message}" }
+  none
+}
+
+type Slip = left_out | doubled | swapped
+
+test "a slip in a request gets its form, and a stranger is only blamed where there's no slip" {
+  request = each(
+    "Ann crafts ann-1 with ann-forge v1",
+    "Ann combines ann-1 v1 + ann-2 v1",
+    "Ann gives ann-1 v1 + ann-2 v1 to Bo",
+  )
+
+  line = request + each("", " , hidden", " , shown to V1 V2", " , shown to V1 , hidden")
+  var words = line.words().list()
+  at = each(2..words.size)
+  match each(Slip.all) {
+    :left_out => _ = words.remove(at)
+    :doubled => words.insert(at, line.words().list()[at])
+    :swapped => words.swap(at, max(at - 1, 2))
+  }
+
+  form = complaint(words)
+  if form is some(said) {
+    expect said.contains("Ann {words[1]} ann-1 ")
+      and said.contains(", shown to V1 V2 ...][, hidden")
+  }
+
+  for (known, stranger) in [("Ann", "Zed"), ("Bo", "Eli"), ("ann-1", "eli-1"), ("V1", "V7")] {
+    if not words.has(known) { continue }
+    said = complaint(words.map(word => if word == known { stranger } else { word }))
+      else panic("a stranger is refused")
+    expect if form is none {
+      said.contains("no such") and said.ends_with(stranger)
+    } else {
+      said == form
+    }
+  }
+}
+
 test "the first wrong line is named, even among the settings" {
   (text, number, problem): (Str, Size, Problem) = each(
     ("players 1", 1, :bad_player_count),
