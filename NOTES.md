@@ -66,8 +66,10 @@ just as `join` does. The other safe way is for it to sit out the season, which t
 
 ### In a script
 - Extra spaces and a byte-order mark are ignored, and a comment may be indented.
-- Names and numbers are spelled as the histories spell them, so `ann`, `V01`, `ann-0` and `v0` are
-  malformed. So is a number above 2^56.
+- Names and numbers are spelled as the histories spell them, so `ann` and `V01` are unknown names,
+  and `Ann-1`, `ann-0` and `v0` are malformed. So is a number above 2^56.
+- Where a recipient or a validator belongs, `+`, `with`, `to`, `shown` and `hidden` make a request
+  misworded. Any other word there is taken for a name.
 - A piece that's named after someone who isn't playing counts as an unknown player. Any other piece
   that doesn't exist is played, and the validators call it unknown.
 - `liar` is checked against the script's `validators` line, even one that's below it. If that line
@@ -83,6 +85,5 @@ just as `join` does. The other safe way is for it to sit out the season, which t
 - A seat counts once among a request's endorsers, whichever of its validators signed. It then gets no
   reason, even if the liar's replacement refuses that request.
 - A season's freezes are listed by who was honest as that season ended.
-- A malformed `replace` has its own message. The one for other malformed lines doesn't mention
-  `replace`, since scripts without it have to print what they always did.
+- A malformed `replace` has its own message.
 - `--help`, or a second `--play`, counts as another option.

@@ -90,7 +90,9 @@ open season, so it reports them and refuses their rivals. Otherwise a final acti
 on. Earlier seasons' freezes are listed as they happened.
 
 Illegal moves and thefts are played. A malformed or misplaced line, an unknown player or validator,
-or a craft that misnames its piece is not: the first such line is named, and nothing is played.
+or a craft that misnames its piece is not: the first such line is named, and nothing is played. A
+misworded request is shown its right form. An unknown player or validator is only blamed, by name, if
+the line's form is otherwise right.
 
 Ten thousand lines take about a tenth of a second with six validators, and about 20 seconds and 3 GB
 with a hundred. Memory also grows with the square of the number of pieces in one request.

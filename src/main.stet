@@ -19,7 +19,7 @@ fn main() -> u8 {
   played: Run = if settings.play is some(file) {
     contents = io.read(file.path()) catch e { return io.report(2, "pieces: {e}") }
     parsed = script.parse(contents.utf8_lossy()) catch bad {
-      return io.report(2, "pieces: line {bad.number}: {bad.problem.message}")
+      return io.report(2, "pieces: line {bad.number}: {bad.problem.message()}")
     }
 
     :scripted(perform(parsed))

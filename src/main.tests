@@ -149,14 +149,14 @@ test "a script's first wrong line is named, and nothing is played" with scenario
     )
     refused = run_command("--play script.txt")
     expect refused.exit_code == 2 and refused.stdout == ""
-    expect refused.stderr == "pieces: line 4: there's no such player\n"
+    expect refused.stderr == "pieces: line 4: there's no such player: Cy\n"
   })
 }
 
 test "a wrong replace, or a setting below one, is named and nothing is played" with scenarios {
   with_tool(() => {
     (text, message) = each(
-      ("players 2\nreplace V6\nreplace V7\n", "line 3: there's no such validator"),
+      ("players 2\nreplace V6\nreplace V7\n", "line 3: there's no such validator: V7"),
       ("close\nreplace V1 V2\n", "line 2: replace takes exactly one validator"),
       (
         "replace V1\nplayers 3\n",

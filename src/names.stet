@@ -60,6 +60,14 @@ pub fn read_piece(word: Str) -> PieceId? {
   if piece(id) == word { id } else { none }
 }
 
+// True if the word is shaped like a piece's name, even if no player could have its maker's.
+pub fn is_like_piece(word: Str) -> Bool {
+  (maker, some(suffix)) = word.cut('-') else return false
+  maker != ""
+    and maker.bytes.all(byte => byte is 'a'..='z' | '0'..='9')
+    and (suffix == "forge" or read_number(suffix) is not none)
+}
+
 pub fn read_version_number(word: Str) -> Size? { read_number(try word.strip_prefix("v")) }
 
 // Reads a number from 1 up, with no sign or leading zero.

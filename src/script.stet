@@ -35,21 +35,57 @@ pub type Step =
 // Each step comes with its line number.
 pub data Script { cast: Cast, steps: List<(Size, Step)> }
 
-pub table Problem     | message: LogLine {
-  malformed           | "this isn't a setting, a request, cut, join or close"
-  malformed_replace   | "replace takes exactly one validator"
-  misplaced           | "a setting can only be given once, before the first step"
-  bad_player_count    | "players must be at least 2, and not too large"
-  bad_validator_count | "validators must be at least 6, and not too large"
-  unknown_player      | "there's no such player"
-  unknown_validator   | "there's no such validator"
-  misnamed_piece      | "a craft's piece is named after its forge and that forge's version"
+// A request's second word, and an example of the words that go with it.
+pub table Verb | form: LogLine {
+  crafts       | "Ann crafts ann-1 with ann-forge v1"
+  combines     | "Ann combines ann-1 v1 + ann-2 v1 [+ ...]"
+  gives        | "Ann gives ann-1 v1 [+ ...] to Bo"
+}
+
+// Each Text is the word that's at fault.
+pub type Problem =
+  | malformed
+  | malformed_replace
+  | misworded(Verb)
+  | misplaced
+  | bad_player_count
+  | bad_validator_count
+  | unknown_player(Text)
+  | unknown_maker(Text)
+  | unknown_validator(Text)
+  | misnamed_piece
+
+pub fn Problem.message(self) -> LogLine {
+  match self {
+    :malformed => "this isn't a setting, a request, cut, join, replace or close"
+    :malformed_replace => "replace takes exactly one validator"
+    :misworded(verb) => "the right form is: {verb.form}[, shown to V1 V2 ...][, hidden]"
+    :misplaced => "a setting can only be given once, before the first step"
+    :bad_player_count => "players must be at least 2, and not too large"
+    :bad_validator_count => "validators must be at least 6, and not too large"
+    :unknown_player(word) => "there's no such player: {word}"
+    :unknown_maker(word) => "there's no such player for the piece {word}"
+    :unknown_validator(word) => "there's no such validator: {word}"
+    :misnamed_piece => "a craft's piece is named after its forge and that forge's version"
+  }
 }
 
 pub data BadLine { number: Size, problem: Problem }
 
 // A line's words, in the groups that commas divide it into.
 type Line { number: Size, clauses: List<List<Str>> }
+
+// A request whose form is right. Its names are only looked up after that, so that a slip elsewhere
+// in the line is never blamed on one.
+type Wording {
+  player: Str,
+  move: WordedMove,
+  inputs: List<(Str, Size)>,  // each piece, and its version's number
+  shown_to: List<Str>? = none,
+  is_hidden: Bool = false,
+}
+
+type WordedMove = craft(piece: Str) | combine | give(recipient: Str)
 
 // Fails with the first line that's wrong.
 pub fn parse(text: Str) -> Script {
@@ -74,6 +110,11 @@ pub fn parse(text: Str) -> Script {
 }
 
 fn Line.keyword(self) -> Str? { @clauses[0].first() }
+
+// The second word counts even if a stray comma comes before it.
+fn Line.verb(self) -> Verb? {
+  Verb.from_name(try @clauses.flat_map(words => copy words).get(1))
+}
 
 fn Line.looks_like_step(self) -> Bool {
   @clauses[0] is ["cut" | "join" | "replace" | "close", ..]
@@ -115,15 +156,19 @@ fn Cast.set(edit self, line: Line, committee_size: ValidatorCount?) {
     [["validators", _]] =>
       @validators = line.validator_count() else fail Problem.bad_validator_count
     [["liar", name]] => {
-      liar = names.read_validator(name) else fail Problem.unknown_validator
-      if committee_size is some(size) and liar >= size { fail Problem.unknown_validator }
+      liar = names.read_validator(name) else fail Problem.unknown_validator(name)
+      if committee_size is some(size) and liar >= size { fail Problem.unknown_validator(name) }
       @liar = liar
     }
-    else => fail Problem.malformed
+    else => fail if line.verb() is some(verb) { Problem.misworded(verb) } else { Problem.malformed }
   }
 }
 
 fn Cast.read_step(self, line: Line) -> Step {
+  if line.verb() is some(verb) {
+    return :request(@read_request(read_wording(line.clauses) else fail Problem.misworded(verb)))
+  }
+
   match line.clauses {
     [["players" | "validators" | "liar", ..], ..] => fail Problem.misplaced
     [["cut", name]] => :cut(@read_validator(name))
@@ -131,74 +176,74 @@ fn Cast.read_step(self, line: Line) -> Step {
     [["replace", name]] => :replace(@read_validator(name))
     [["replace", ..], ..] => fail Problem.malformed_replace
     [["close"]] => :close
-    else => :request(@read_request(line.clauses))
-  }
-}
-
-fn Cast.read_request(self, clauses: [List<Str>]) -> Request {
-  var request = @read_move(clauses[0]), options = clauses[1..]
-  if options is [["shown", "to", _, ..], ..] {
-    request.shown_to = Set.of(options[0][2..].map(name => @read_validator(name)))
-    options = options[1..]
-  }
-
-  request.is_hidden = options is [["hidden"]]
-  if not request.is_hidden and not options.is_empty() { fail Problem.malformed }
-  request
-}
-
-// Whether the move is legal is for the validators to say.
-fn Cast.read_move(self, words: [Str]) -> Request {
-  match words {
-    [who, "crafts", piece, "with", ..] => {
-      request = Request {
-        player: @read_player(who),
-        move: :craft,
-        inputs: @read_inputs(words[4..]),
-      }
-
-      if @read_piece(piece) != request.inputs[0].crafted_piece() { fail Problem.misnamed_piece }
-      request
-    }
-    [who, "combines", ..] => Request {
-      player: @read_player(who),
-      move: :combine,
-      inputs: @read_inputs(words[2..]),
-    }
-    [who, "gives", .., "to", recipient] => Request {
-      player: @read_player(who),
-      move: :give(@read_player(recipient)),
-      inputs: @read_inputs(words[2..words.size - 2]),
-    }
     else => fail Problem.malformed
   }
 }
 
-fn Cast.read_inputs(self, words: [Str]) -> Inputs {
-  var inputs = List<Version>()
-  for input in words.split_where(word => word == "+") {
-    [piece, version] = input else fail Problem.malformed
-    number = names.read_version_number(version) else fail Problem.malformed
-    inputs.push(Version { piece: @read_piece(piece), number })
+fn read_wording(clauses: [List<Str>]) -> Wording? {
+  words = clauses[0]
+  (move, listed): (WordedMove, [Str]) = match words {
+    [_, "crafts", piece, "with", ..] if names.is_like_piece(piece) => (:craft(piece), words[4..])
+    [_, "combines", ..] => (:combine, words[2..])
+    [_, "gives", .., "to", to] if may_be_name(to) => (:give(to), words[2..words.size - 2])
+    else => return none
   }
 
-  Inputs.of(inputs) else fail Problem.malformed
+  var wording = Wording { player: words[0], move, inputs: try read_inputs(listed) }
+  var options = clauses[1..]
+  if options is [["shown", "to", _, ..], ..] and options[0][2..].all(word => may_be_name(word)) {
+    wording.shown_to = copy options[0][2..]
+    options = options[1..]
+  }
+
+  wording.is_hidden = options is [["hidden"]]
+  if wording.is_hidden or options.is_empty() { wording } else { none }
+}
+
+// One of a request's own words in a name's place is a slip, such as a missing comma before
+// `hidden`.
+fn may_be_name(word: Str) -> Bool { word is not "+" | "with" | "to" | "shown" | "hidden" }
+
+fn read_inputs(words: [Str]) -> List<(Str, Size)>? {
+  var inputs = List<(Str, Size)>()
+  for input in words.split_where(word => word == "+") {
+    [piece, version] = input else return none
+    if not names.is_like_piece(piece) { return none }
+    inputs.push((piece, try names.read_version_number(version)))
+  }
+
+  if inputs.is_empty() { none } else { inputs }
+}
+
+// Whether the move is legal is for the validators to say.
+fn Cast.read_request(self, wording: Wording) -> Request {
+  player = @read_player(wording.player)
+  inputs: Inputs =
+    wording.inputs.map(((piece, number)) => Version { piece: @read_piece(piece), number })
+  move: Move = match wording.move {
+    :craft(piece) => {
+      if @read_piece(piece) != inputs[0].crafted_piece() { fail Problem.misnamed_piece }
+      :craft
+    }
+    :combine => :combine
+    :give(recipient) => :give(@read_player(recipient))
+  }
+
+  shown_to = wording.shown_to.map(words => Set.of(words.map(name => @read_validator(name))))
+  Request { player, move, inputs, shown_to, is_hidden: wording.is_hidden }
 }
 
 fn Cast.read_piece(self, word: Str) -> PieceId {
-  piece = names.read_piece(word) else fail Problem.malformed
-  if piece.forge >= @players { fail Problem.unknown_player }
-  piece
+  if names.read_piece(word) is some(piece) and piece.forge < @players { return piece }
+  fail Problem.unknown_maker(word)
 }
 
 fn Cast.read_player(self, word: Str) -> PlayerId {
-  player = names.read_player(word) else fail Problem.unknown_player
-  if player >= @players { fail Problem.unknown_player }
-  player
+  if names.read_player(word) is some(player) and player < @players { return player }
+  fail Problem.unknown_player(word)
 }
 
 fn Cast.read_validator(self, word: Str) -> ValidatorId {
-  member = names.read_validator(word) else fail Problem.unknown_validator
-  if member >= @validators { fail Problem.unknown_validator }
-  member
+  if names.read_validator(word) is some(member) and member < @validators { return member }
+  fail Problem.unknown_validator(word)
 }

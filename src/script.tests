@@ -90,32 +90,37 @@ test "a wrong step is refused" {
     ("replace", :malformed_replace),
     ("replace V1 V2", :malformed_replace),
     ("replace V1, hidden", :malformed_replace),
-    ("Ann combines", :malformed),
-    ("Ann combines ann-1 v1 +", :malformed),
-    ("Ann combines + ann-1 v1", :malformed),
-    ("Ann combines ann-1 v1 + + ann-2 v1", :malformed),
-    ("Ann combines ann-1 v1 ann-2 v1", :malformed),
-    ("Ann gives to Bo", :malformed),
-    ("Ann gives ann-1 v1", :malformed),
-    ("Ann gives ann-1 v0 to Bo", :malformed),
-    ("Ann gives ann-0 v1 to Bo", :malformed),
-    ("Ann gives ann-1 v1 to Bo,", :malformed),
-    ("Ann gives ann-1 v1 to Bo, shown to", :malformed),
-    ("Ann gives ann-1 v1 to Bo, shown to V1, V2", :malformed),
-    ("Ann gives ann-1 v1 to Bo, hidden, shown to V1", :malformed),
-    ("Ann gives ann-1 v1 to Bo, hidden, hidden", :malformed),
+    ("Ann combines", :misworded(:combines)),
+    ("Ann combines ann-1 v1 +", :misworded(:combines)),
+    ("Ann combines + ann-1 v1", :misworded(:combines)),
+    ("Ann combines ann-1 v1 + + ann-2 v1", :misworded(:combines)),
+    ("Ann combines ann-1 v1 ann-2 v1", :misworded(:combines)),
+    ("Ann gives to Bo", :misworded(:gives)),
+    ("Ann gives ann-1 v1", :misworded(:gives)),
+    ("Ann gives ann-1 v0 to Bo", :misworded(:gives)),
+    ("Ann gives ann-0 v1 to Bo", :misworded(:gives)),
+    ("Ann gives ann-1 v1 to Bo,", :misworded(:gives)),
+    ("Ann gives ann-1 v1 to Bo, shown to", :misworded(:gives)),
+    ("Ann gives ann-1 v1 to Bo, shown to V1, V2", :misworded(:gives)),
+    ("Ann gives ann-1 v1 to Bo, hidden, shown to V1", :misworded(:gives)),
+    ("Ann gives ann-1 v1 to Bo, hidden, hidden", :misworded(:gives)),
+    ("Ann gives Ann-1 v1 to Bo", :misworded(:gives)),
+    ("Ann, gives ann-1 v1 to Bo", :misworded(:gives)),
+    ("Ann crafts ann-2 with ann-forge v1, hiden", :misworded(:crafts)),
     ("players 3", :misplaced),
     ("validators 7", :misplaced),
     ("liar V1", :misplaced),
-    ("Eli gives ann-1 v1 to Bo", :unknown_player),
-    ("Ann gives ann-1 v1 to Eli", :unknown_player),
-    ("Ann gives eli-1 v1 to Bo", :unknown_player),
-    ("Zed combines ann-1 v1 + ann-2 v1", :unknown_player),
-    ("cut V7", :unknown_validator),
-    ("join V0", :unknown_validator),
-    ("replace V7", :unknown_validator),
-    ("replace Ann", :unknown_validator),
-    ("Ann gives ann-1 v1 to Bo, shown to V1 V7", :unknown_validator),
+    ("Eli gives ann-1 v1 to Bo", :unknown_player("Eli")),
+    ("Ann gives ann-1 v1 to Eli", :unknown_player("Eli")),
+    ("Ann gives eli-1 v1 to Bo", :unknown_maker("eli-1")),
+    ("Ann gives zed-1 v1 to Bo", :unknown_maker("zed-1")),
+    ("ann gives ann-1 v1 to Bo", :unknown_player("ann")),
+    ("Zed combines ann-1 v1 + ann-2 v1", :unknown_player("Zed")),
+    ("cut V7", :unknown_validator("V7")),
+    ("join V0", :unknown_validator("V0")),
+    ("replace V7", :unknown_validator("V7")),
+    ("replace Ann", :unknown_validator("Ann")),
+    ("Ann gives ann-1 v1 to Bo, shown to V1 V7", :unknown_validator("V7")),
     ("Ann crafts ann-2 with ann-forge v1", :misnamed_piece),
     ("Bo crafts bo-1 with ann-forge v1", :misnamed_piece),
     ("Ann crafts ann-forge with ann-forge v1", :misnamed_piece),
@@ -127,7 +132,7 @@ test "a wrong step is refused" {
 
 // What's said about a script of this one line, or none if it's right.
 fn complaint(words: [Str]) -> Text? {
-  _ = parse(words.join(" ")) catch bad { return "{bad.problem.message}" }
+  _ = parse(words.join(" ")) catch bad { return "{bad.problem.message()}" }
   none
 }
 
@@ -174,12 +179,13 @@ test "the first wrong line is named, even among the settings" {
     ("players 9223372036854775807", 1, :bad_player_count),
     ("validators 5", 1, :bad_validator_count),
     ("players", 1, :malformed),
+    ("liar V7\nAnn, gives ann-1 v1 to Bo\nvalidators 7", 2, :misworded(:gives)),
     ("players 2\nliar V1\nplayers 2", 3, :misplaced),
     ("liar V1\nliar V2", 2, :misplaced),
-    ("liar V7", 1, :unknown_validator),
-    ("liar V7\nplayers 1", 1, :unknown_validator),
-    ("liar V7\nvalidators 6\nvalidators 7", 1, :unknown_validator),
-    ("liar V7\nclose\nvalidators 7", 1, :unknown_validator),
+    ("liar V7", 1, :unknown_validator("V7")),
+    ("liar V7\nplayers 1", 1, :unknown_validator("V7")),
+    ("liar V7\nvalidators 6\nvalidators 7", 1, :unknown_validator("V7")),
+    ("liar V7\nclose\nvalidators 7", 1, :unknown_validator("V7")),
     ("liar V7\nplayers 1\nvalidators 7", 2, :bad_player_count),
     ("liar V7\nplayrs 2\nvalidators 7", 2, :malformed),
     ("liar V7\nvalidators seven", 2, :bad_validator_count),
