@@ -71,6 +71,15 @@ test "settings that can't work are refused" with scenarios {
   })
 }
 
+test "--no-liar and --liar are refused together, whatever the kind of liar" with scenarios {
+  with_tool(() => {
+    liar = "--liar{each(" ", "=")}{each("two-faced", "denier", "silent")}"
+    refused = run_command(each("--no-liar {liar}", "{liar} --seed 2 --no-liar"))
+    expect refused.exit_code == 2 and refused.stdout == ""
+    expect refused.stderr.contains("--no-liar") and refused.stderr.contains("--liar")
+  })
+}
+
 test "with no cheaters, nothing freezes" with scenarios {
   with_tool(() => {
     printed = run_command("--cheaters 0 --no-liar --seasons 1").stdout
