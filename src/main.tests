@@ -80,6 +80,42 @@ test "--no-liar and --liar are refused together, whatever the kind of liar" with
   })
 }
 
+// Every option but --play, which takes no other, with a value that isn't its default.
+const options: List<Text> = [
+  "--seed 2", "--seasons 1", "--players 3", "--cheaters 1", "--validators 7", "--liar silent",
+  "--no-liar", "--loss 0",
+]
+
+test "of any two options, each changes the run, or both are named in refusing it" with scenarios {
+  with_tool(() => {
+    at = each(1..options.size)
+    pair = [copy options[each(0..at)], copy options[at]]
+    both = run_command(pair.join(" "))
+    for option in pair {
+      if both.exit_code == 0 {
+        expect run_command(option).stdout != both.stdout
+      } else {
+        expect both.exit_code == 2 and both.stderr.contains(option.cut(' ').0)
+      }
+    }
+  })
+}
+
+test "the options that are tried in pairs are all that --help lists" with scenarios {
+  with_tool(() => {
+    rows = run_command("--help").stdout
+      .lines()
+      .map(line => line.words().list())
+      .filter_map(words => if words is [name, ..] and name.starts_with("--") {
+        "{name}"
+      } else {
+        none
+      })
+
+    expect rows == options.map(option => "{option.cut(' ').0}") + ["--play"]
+  })
+}
+
 test "with no cheaters, nothing freezes" with scenarios {
   with_tool(() => {
     printed = run_command("--cheaters 0 --no-liar --seasons 1").stdout
