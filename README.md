@@ -27,7 +27,7 @@ with seed 14 prints:
 
 A row gives the tick at which a quorum had endorsed the action, or `checkpoint` if the checkpoint
 made it final first. The exit code is 0 if the audit passes, 1 if it fails, 2 for a wrong option or
-script, and 3 if output was lost.
+script, and 3 if output was lost. It's wrong to give both `--liar` and `--no-liar`.
 
 A version is frozen when no request on it could reach a quorum without more help from the liar. Even
 one that only the liar endorsed keeps it unfrozen, unless that's forged or illegal, or the final

@@ -33,8 +33,12 @@ fn main() -> u8 {
 fn read_settings() -> Settings {
   // The settings can't show whether an option was given with its default value.
   args = Env.args()
-  has_script = args.any(arg => arg == "--play" or arg.starts_with("--play="))
-  if has_script and args.size > (if args[0] == "--play" { 2 } else { 1 }) {
+  given = args.map(arg => arg.cut('=').0)
+  if given.has("--liar") and given.has("--no-liar") {
+    fail cli.invalid("pieces", "--liar and --no-liar can't both be given")
+  }
+
+  if given.has("--play") and args.size > (if args[0] == "--play" { 2 } else { 1 }) {
     fail cli.invalid("pieces", "--play takes one file, and no other option")
   }
 
