@@ -1,21 +1,7 @@
 # Notes
 
 ## Open questions
-**May a replacement forget what an honest validator endorsed in the open season?** The ticket for
-`replace` says that it starts as a fresh install, but also that the old one's endorsements still
-count. If it forgets them, rules 1, 3 and 8 break. Here V1, the liar and the new V2 would all leave
-the final craft out of their reports, so it would be dropped and the forge spent twice:
-
-    liar V6
-    Ann crafts ann-1 with ann-forge v1, shown to V2 V3 V4 V5 V6, hidden
-    replace V2
-    close
-    Ann gives ann-forge v1 to Bo
-
-So for now those endorsements are handed over: the new validator reports them, and refuses their
-rivals. It can't know which of them are final, or whether there's a liar, so it gets them all, even
-in a script where forgetting would have done no harm. That makes replacing an honest validator play
-just as `join` does. The other safe way is for it to sit out the season, which the ticket rules out.
+None.
 
 ## Rules that must always hold
 1. Nobody spends a piece twice: each version of a piece is consumed by at most one final action, in
@@ -63,6 +49,7 @@ just as `join` does. The other safe way is for it to sit out the season, which t
   versions, and try to move other players' pieces. They aren't punished.
 - In a simulation, the seed picks which validator lies. There's only one, however large the
   committee is.
+- If an option other than `--play` is given twice, the last one counts.
 
 ### In a script
 - Extra spaces and a byte-order mark are ignored, and a comment may be indented.
@@ -73,12 +60,14 @@ just as `join` does. The other safe way is for it to sit out the season, which t
 - A piece that's named after someone who isn't playing counts as an unknown player. Any other piece
   that doesn't exist is played, and the validators call it unknown.
 - `liar` is checked against the script's `validators` line, even one that's below it. If that line
-  is itself wrong, it's the one that's named.
+  is itself wrong, it's the one that's named. But one that's misplaced counts for nothing here.
 - Two requests that list the same pieces in a different order are rivals, and not a repeat.
 - A validator's reason is the one it had when it answered, before that line's certificate went out.
 - A validator that asks a player for a hidden certificate gets no answer.
 - A certificate counts as sent even if every validator is cut at the time.
 - The `frozen` row names a version once, even if an illegal request names it twice.
+- An honest validator's replacement is handed all of its endorsements of the open season, even if it
+  was cut, so replacing one plays just as `join` does. Forgetting them would break rules 1, 3 and 8.
 - A liar's replacement is handed no endorsements. The liar's still count toward a quorum, but the
   new validator doesn't report them, may endorse their rivals, and counts as free to in deciding
   what's frozen. So replacing the liar can thaw a piece.

@@ -31,13 +31,13 @@ script, and 3 if output was lost. It's wrong to give both `--liar` and `--no-lia
 
 A version is frozen when no request on it could reach a quorum without more help from the liar. Even
 one that only the liar endorsed keeps it unfrozen, unless that's forged or illegal, or the final
-actions so far, hidden or not, have spent an input or made it another player's. An input that doesn't
-exist yet is assumed to be one that may still be made. So if it never can be, a version may be stuck
-for the season without being called frozen.
+actions so far, hidden or not, have spent an input or made it another player's. An input that
+doesn't exist yet is assumed to be one that may still be made. So if it never can be, a version may
+be stuck for the season without being called frozen.
 
-Ten thousand seasons take about 10 seconds and 0.8 GB. Every player keeps a whole ledger, so memory
-grows with the square of their number: a thousand take about 4 GB for three seasons. Time grows with
-the cube of the number of validators, and 400 take about 5 seconds. No size is refused for the
+Ten thousand seasons take about 6 seconds and 0.5 GB. Every player keeps a whole ledger, so memory
+grows with the square of their number: a thousand take about 2.5 GB for three seasons. Time grows with
+the cube of the number of validators, and 400 take about 4 seconds. No size is refused for the
 memory that it would need.
 
 ## Playing a situation of your own
@@ -84,18 +84,30 @@ request and hasn't endorsed it gets the first reason that applies: `cut off`, `i
 input that `is spent`, `is unknown` or `is Bo's` in its own ledger, or `rival on line 4`. A cut
 validator counts as still able to help a piece that would otherwise be frozen.
 
-A replaced validator's endorsements still count. If it was honest, the new one is handed those of the
-open season, so it reports them and refuses their rivals. Otherwise a final action could be lost
-(see NOTES.md). If it was the liar, the new one is handed none, and the script has no liar from then
-on. Earlier seasons' freezes are listed as they happened.
+A replaced validator's endorsements still count. If it was honest, the new one is handed those of
+the open season, so it reports them and refuses their rivals. Otherwise a final action could be
+lost. If it was the liar, the new one is handed none, and the script has no liar from then on.
+Earlier seasons' freezes are listed as they happened.
 
 Illegal moves and thefts are played. A malformed or misplaced line, an unknown player or validator,
 or a craft that misnames its piece is not: the first such line is named, and nothing is played. A
-misworded request is shown its right form. An unknown player or validator is only blamed, by name, if
-the line's form is otherwise right.
+misworded request is shown its right form. An unknown player or validator is only blamed, by name,
+if the line's form is otherwise right.
 
-Ten thousand lines take about a tenth of a second with six validators, and about 20 seconds and 3 GB
-with a hundred. Memory also grows with the square of the number of pieces in one request.
+No script is refused for its size. Memory grows in step with the number of pieces in a request. But
+each of their histories repeats that request, so the output, and the time, grow with its square.
+Closes are slow with a hundred validators: each takes about 6 ms, even if its season is empty.
+
+| Script | Validators | Time | Memory | Output |
+|-|-:|-:|-:|-:|
+| 10,000 crafts | 6 | 0.15 s | 70 MB | |
+| 2,000 crafts, and a line that combines them all | 6 | 0.3 s | 16 MB | 55 MB |
+| The same with 4,000 | 6 | 1 s | 32 MB | 220 MB |
+| The same with 9,999 | 6 | 6 s | 90 MB | 1.4 GB |
+| 30 pieces passed back and forth for 10,000 lines | 6 | 2.5 s | 0.8 GB | 150 MB |
+| 10,000 crafts | 100 | 15 s | 2.6 GB | |
+| 5,000 crafts, with a close after each | 100 | 35 s | 0.7 GB | |
+| 10,000 closes | 100 | 1 minute | 0.8 GB | |
 
 ## How it works
 The numbers here are for six validators. In general, fewer than a fifth may lie.
@@ -203,6 +215,8 @@ audit looks for and the lines that report it.
   replacement. Random scripts are compared with a slow model (src/script_model.tests).
 - That a frozen version can't be spent without the liar's help. In random scripts, the validators are
   asked to make every request on it final. Simulations' freezes are compared with a slow model.
-- That large campaigns and long scripts finish in seconds (test/sizes.sh, test/long_scripts.sh).
+- That large campaigns and long scripts finish in seconds (test/sizes.sh, test/long_scripts.sh), and
+  that the memory to play a request grows in step with its pieces. The figures above were measured by
+  hand.
 - The network, the wiretap, finding the freezes, and all that's printed. test/histories.sh works out
   the owners, the strengths and each freeze's outcome again from the printed rows.
