@@ -36,8 +36,8 @@ doesn't exist yet is assumed to be one that may still be made. So if it never ca
 be stuck for the season without being called frozen.
 
 Ten thousand seasons take about 6 seconds and 0.5 GB. Every player keeps a whole ledger, so memory
-grows with the square of their number: a thousand take about 2.5 GB for three seasons. Time grows with
-the cube of the number of validators, and 400 take about 4 seconds. No size is refused for the
+grows with the square of their number: a thousand take about 2.5 GB for three seasons. Time grows
+with the cube of the number of validators, and 400 take about 4 seconds. No size is refused for the
 memory that it would need.
 
 ## Playing a situation of your own
@@ -213,10 +213,10 @@ audit looks for and the lines that report it.
   with two liars on a network that keeps splitting.
 - Reading a script, the reasons, the `frozen` rows, a close's rows and catching up after a cut or a
   replacement. Random scripts are compared with a slow model (src/script_model.tests).
-- That a frozen version can't be spent without the liar's help. In random scripts, the validators are
-  asked to make every request on it final. Simulations' freezes are compared with a slow model.
+- That a frozen version can't be spent without the liar's help. In random scripts, the validators
+  are asked to make every request on it final. Simulations' freezes are compared with a slow model.
 - That large campaigns and long scripts finish in seconds (test/sizes.sh, test/long_scripts.sh), and
-  that the memory to play a request grows in step with its pieces. The figures above were measured by
-  hand.
+  that the memory to play a request grows in step with its pieces. The figures above were measured
+  by hand.
 - The network, the wiretap, finding the freezes, and all that's printed. test/histories.sh works out
   the owners, the strengths and each freeze's outcome again from the printed rows.
