@@ -29,11 +29,9 @@ A row gives the tick at which a quorum had endorsed the action, or `checkpoint` 
 made it final first. The exit code is 0 if the audit passes, 1 if it fails, 2 for a wrong option or
 script, and 3 if output was lost. It's wrong to give both `--liar` and `--no-liar`.
 
-A version is frozen when no request on it could reach a quorum without more help from the liar. Even
-one that only the liar endorsed keeps it unfrozen, unless that's forged or illegal, or the final
-actions so far, hidden or not, have spent an input or made it another player's. An input that
-doesn't exist yet is assumed to be one that may still be made. So if it never can be, a version may
-be stuck for the season without being called frozen.
+A version is frozen when no request on it could reach a quorum without more help from the liar.
+NOTES.md has the exact rule. An input that doesn't exist yet is assumed to be one that may still be
+made. So if it never can be, a version may be stuck for the season without being called frozen.
 
 Ten thousand seasons take about 6 seconds and 0.5 GB. Every player keeps a whole ledger, so memory
 grows with the square of their number: a thousand take about 2.5 GB for three seasons. Time grows
@@ -81,13 +79,11 @@ The script's end joins everyone and closes once more. The one above prints:
 
 The pieces, freezes and audit follow, with line numbers in place of ticks. A validator that's shown a
 request and hasn't endorsed it gets the first reason that applies: `cut off`, `illegal move`, an
-input that `is spent`, `is unknown` or `is Bo's` in its own ledger, or `rival on line 4`. A cut
-validator counts as still able to help a piece that would otherwise be frozen.
+input that `is spent`, `is unknown` or `is Bo's` in its own ledger, or `rival on line 4`.
 
 A replaced validator's endorsements still count. If it was honest, the new one is handed those of
 the open season, so it reports them and refuses their rivals. Otherwise a final action could be
 lost. If it was the liar, the new one is handed none, and the script has no liar from then on.
-Earlier seasons' freezes are listed as they happened.
 
 Illegal moves and thefts are played. A malformed or misplaced line, an unknown player or validator,
 or a craft that misnames its piece is not: the first such line is named, and nothing is played. A
@@ -110,7 +106,9 @@ Closes are slow with a hundred validators: each takes about 6 ms, even if its se
 | 10,000 closes | 100 | 1 minute | 0.8 GB | |
 
 ## How it works
-The numbers here are for six validators. In general, fewer than a fifth may lie.
+The numbers here are for six validators. In general, fewer than a fifth may lie. One quorum of
+endorsements is final even if it's shown to nobody, and a checkpoint can only be sure to keep such
+an action with five other validators for each liar. So the smallest committee is six.
 
 1. **Moves.** A player signs an action that names exact versions of their pieces. A validator
    endorses one action per version in a season. Five endorsements make it final, and the player
