@@ -1,18 +1,17 @@
-import ./samples { ann, bo, craft, forge, give, piece }
+import ./samples { ann, bo, craft, forge, forge_to_bo, give, piece }
 
-fn gift() -> Action { give(ann, [forge(ann)], bo) }
 const final_sighting = Sighting { is_requested: true, final_at: 1 }
 
 // Two validators agree that Ann gave Bo her forge.
 fn clean_run() -> Evidence {
   ending = Ending {
-    checkpoints: [Checkpoint { kept: [gift()] }],
+    checkpoints: [Checkpoint { kept: [forge_to_bo()] }],
     owners: Map.of_pairs([(forge(ann, 2), bo), (forge(bo), bo)]),
   }
 
   Evidence {
     player_count: 2,
-    sightings: Map.of_pairs([(gift(), final_sighting)]),
+    sightings: Map.of_pairs([(forge_to_bo(), final_sighting)]),
     endings: [ending, ending],
   }
 }
@@ -51,7 +50,7 @@ test "a validator with its own checkpoint is caught" {
 
 test "an action that its player never asked for is caught" {
   var evidence = clean_run()
-  evidence.sightings[gift()].is_requested = false
+  evidence.sightings[forge_to_bo()].is_requested = false
   expect violations(evidence) == [:theft]
 }
 

@@ -1,7 +1,5 @@
-import ./samples { ann, bo, combine, craft, cy, forge, give, piece }
+import ./samples { ann, bo, combine, craft, forge_to_bo, forge_to_cy, give, piece, six }
 import ./signatures { issue_key }
-
-const six = Committee.new(6)
 
 fn report_of(endorsed: [Action], take last_vote: Vote? = none) -> Report {
   var set = ActionSet.new()
@@ -20,16 +18,19 @@ fn kept_from(endorsements: [List<Action>]) -> List<Action> {
   proposal_of(endorsements.map(endorsed => report_of(endorsed))).checkpoint(six).kept
 }
 
-fn to_bo() -> Action { give(ann, [forge(ann)], bo) }
-fn to_cy() -> Action { give(ann, [forge(ann)], cy) }
-
 test "a final action is kept though one endorser is unheard and another denies it" {
-  expect kept_from([[to_bo()], [to_bo()], [to_bo()], [to_cy()], [to_cy()]]) == [to_bo()]
+  expect kept_from([
+    [forge_to_bo()],
+    [forge_to_bo()],
+    [forge_to_bo()],
+    [forge_to_cy()],
+    [forge_to_cy()],
+  ]) == [forge_to_bo()]
 }
 
 test "an even split frees the piece, and other actions are kept" {
-  first: List<Action> = [to_bo(), craft(bo)]
-  second: List<Action> = [to_cy(), craft(bo)]
+  first: List<Action> = [forge_to_bo(), craft(bo)]
+  second: List<Action> = [forge_to_cy(), craft(bo)]
   expect kept_from([first, first, first, second, second, second]) == [craft(bo)]
 }
 
@@ -40,14 +41,15 @@ test "an action that lost one of its pieces frees the others" {
 }
 
 test "an action that only a liar reports isn't kept" {
-  expect kept_from([[], [], [], [], [to_bo()]]) == []
+  expect kept_from([[], [], [], [], [forge_to_bo()]]) == []
 }
 
 test "a checkpoint that may have been decided is repeated, whatever else was endorsed" {
-  voted = report_of([to_bo()], Vote { season: 1, round: 1, checkpoint: Checkpoint { kept: [] } })
-  fresh = report_of([to_bo()])
+  voted =
+    report_of([forge_to_bo()], Vote { season: 1, round: 1, checkpoint: Checkpoint { kept: [] } })
+  fresh = report_of([forge_to_bo()])
   expect proposal_of([fresh, fresh, voted, voted, voted]).checkpoint(six).kept == []
-  expect proposal_of([fresh, fresh, fresh, voted, voted]).checkpoint(six).kept == [to_bo()]
+  expect proposal_of([fresh, fresh, fresh, voted, voted]).checkpoint(six).kept == [forge_to_bo()]
 }
 
 test "a proposal needs a quorum of reports for its own season and round" {

@@ -1,15 +1,16 @@
 import ./messages { Envelope }
-import ./samples { ann, bo, certified, craft, forge, give, keeping }
+import ./samples { ann, bo, certified, craft, everyone, forge, forge_to_bo, keeping, six }
 import ./signatures { issue_key }
-
-fn gift() -> Action { give(ann, [forge(ann)], bo) }
 
 // Ann has asked for the gift, and four validators have endorsed it.
 fn one_short() -> Client {
-  var client = Client.new(issue_key(:player(ann)), Committee.new(6), 2)
+  var client = Client.new(issue_key(:player(ann)), six, 2)
   var outbox = Outbox.new(:player(ann))
-  client.submit(gift(), [0, 1, 2, 3, 4, 5], 0, edit outbox)
-  for member in 0..4 { expect client.hear_endorsement(member, gift()).is_empty() }
+  client.submit(forge_to_bo(), everyone, 0, edit outbox)
+  for member in 0..4 {
+    expect client.hear_endorsement(member, forge_to_bo()).is_empty()
+  }
+
   client
 }
 
@@ -25,13 +26,13 @@ fn Client.hear_endorsement(edit self, member: ValidatorId, action: Action) -> Li
 
 test "the fifth endorsement publishes the gift to the validators and its new owner" {
   var client = one_short()
-  expect client.hear_endorsement(3, gift()).is_empty()
+  expect client.hear_endorsement(3, forge_to_bo()).is_empty()
   expect client.hear_endorsement(4, craft(ann)).is_empty()
 
-  sent = client.hear_endorsement(5, gift())
+  sent = client.hear_endorsement(5, forge_to_bo())
   expect sent.size == 7 and sent.all(envelope => envelope.message is :final(_))
   expect sent[6].to == :player(bo)
-  expect client.replica.ledger.applied.has(gift())
+  expect client.replica.ledger.applied.has(forge_to_bo())
 }
 
 test "a request is repeated to those who haven't endorsed it" {

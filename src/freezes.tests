@@ -11,44 +11,50 @@ fn freezes_after(endorsed: [(Action, List<ValidatorId>)], forged: [Action] = [])
   Endorsements { sightings, holdings: dealt, honest: [0, 1, 2, 3, 4], quorum: 5 }.freezes()
 }
 
-fn to_bo() -> Action { give(ann, [piece(ann, 1)], bo) }
-fn to_cy() -> Action { give(ann, [piece(ann, 1)], cy) }
+fn piece_to_bo() -> Action { give(ann, [piece(ann, 1)], bo) }
+fn piece_to_cy() -> Action { give(ann, [piece(ann, 1)], cy) }
 fn both() -> Action { combine(ann, [piece(ann, 1), piece(ann, 2)]) }
 
 test "a split freezes every piece that either request uses" {
-  expect freezes_after([(to_bo(), [0, 1, 2, 5]), (both(), [3, 4, 5])])
-    == [Freeze { season: 1, requests: [to_bo(), both()], versions: [piece(ann, 1), piece(ann, 2)] }]
+  expect freezes_after([(piece_to_bo(), [0, 1, 2, 5]), (both(), [3, 4, 5])]) == [
+    Freeze {
+      season: 1,
+      requests: [piece_to_bo(), both()],
+      versions: [piece(ann, 1), piece(ann, 2)],
+    },
+  ]
 }
 
 test "a conflict that one side wins freezes only the loser's other pieces" {
-  expect freezes_after([(to_bo(), [0, 1, 2, 3, 5]), (to_cy(), [4, 5])]) == []
-  expect freezes_after([(to_bo(), [0, 1, 2, 3, 5]), (both(), [4, 5])])
-    == [Freeze { season: 1, requests: [to_bo(), both()], versions: [piece(ann, 2)] }]
+  expect freezes_after([(piece_to_bo(), [0, 1, 2, 3, 5]), (piece_to_cy(), [4, 5])]) == []
+  expect freezes_after([(piece_to_bo(), [0, 1, 2, 3, 5]), (both(), [4, 5])])
+    == [Freeze { season: 1, requests: [piece_to_bo(), both()], versions: [piece(ann, 2)] }]
 }
 
 test "a request that ran out of time isn't a freeze, whatever else the liar endorsed" {
-  expect freezes_after([(to_bo(), [0, 1]), (to_cy(), [5])]) == []
+  expect freezes_after([(piece_to_bo(), [0, 1]), (piece_to_cy(), [5])]) == []
 }
 
 test "a request that only the liar endorsed keeps a piece unfrozen, unless it's forged" {
   other = give(ann, [piece(ann, 2)], bo)
   endorsed: List<(Action, List<ValidatorId>)> = [
-    (to_bo(), [5]),
+    (piece_to_bo(), [5]),
     (other, [1, 2, 3, 4, 5]),
     (both(), [0]),
   ]
   expect freezes_after(endorsed) == []
-  expect freezes_after(endorsed, forged: [to_bo()])
+  expect freezes_after(endorsed, forged: [piece_to_bo()])
     == [Freeze { season: 1, requests: [other, both()], versions: [piece(ann, 1)] }]
 }
 
 test "requests in different seasons don't conflict" {
-  expect freezes_after([(to_bo(), [0, 1]), (Action { ..to_cy(), season: 2 }, [2, 3])]) == []
+  expect freezes_after([(piece_to_bo(), [0, 1]), (Action { ..piece_to_cy(), season: 2 }, [2, 3])])
+    == []
 }
 
 test "a piece isn't frozen while a quorum could still endorse a new action on it" {
   sightings = Map.of_pairs([
-    (to_bo(), Sighting { endorsers: Set.of([0, 1, 2, 3, 4]) }),
+    (piece_to_bo(), Sighting { endorsers: Set.of([0, 1, 2, 3, 4]) }),
     (both(), Sighting { endorsers: Set.of([5]) }),
   ])
 
@@ -62,7 +68,13 @@ test "a piece isn't frozen while a quorum could still endorse a new action on it
 
 test "a version can be asked about after each endorsement, and the liar can thaw it" {
   var sightings = Map<Action, Sighting>(), contenders = Contenders {}, answers = List<Bool>()
-  for (action, member) in [(to_bo(), 0), (to_bo(), 1), (to_cy(), 5), (to_cy(), 4), (to_bo(), 5)] {
+  for (action, member) in [
+    (piece_to_bo(), 0),
+    (piece_to_bo(), 1),
+    (piece_to_cy(), 5),
+    (piece_to_cy(), 4),
+    (piece_to_bo(), 5),
+  ] {
     sightings.get_or_insert(action, Sighting {}).endorsers.add(member)
     endorsements = Endorsements { sightings, holdings: dealt, honest: [0, 1, 2, 3, 4], quorum: 5 }
     endorsements.update(edit contenders, action)

@@ -1,5 +1,4 @@
-import ./actions { Move }
-import ./samples { ann, bo, combine, craft, cy, forge, give, piece }
+import ./samples { MoveKind, ann, bo, combine, craft, cy, forge, give, piece }
 
 // Ann has crafted pieces 1 and 2, and Bo has crafted his piece 1.
 fn after_crafting() -> Ledger {
@@ -48,24 +47,19 @@ test "a refusal names the first input that's wrong" {
   expect ledger.refusal(give(ann, [fine, taken, spent, unknown], cy)) == :not_owner(taken, bo)
 }
 
-type Seat = Int where 0 <= it <= 1
+type AnnOrBo = Int where 0 <= it <= 1
 type Picks = List<u8> where 1 <= it.size <= 3
-type Kind = craft | combine | give
 
 // Each step picks its inputs from the latest few versions, whether or not they've been consumed.
-test "only crafting adds strength, and nothing else is lost" (steps: List<(Seat, Kind, Picks)>) {
+test "only crafting adds strength, and nothing else is lost" (
+  steps: List<(AnnOrBo, MoveKind, Picks)>,
+) {
   var ledger = after_crafting(), crafted = 3
   var versions = ledger.pieces.keys()
   for (player, kind, picks) in steps {
-    move: Move = match kind {
-      :craft => :craft
-      :combine => :combine
-      :give => :give(1 - player)
-    }
-
     recent = versions.last_items(8)
     inputs = picks.map(pick => recent[pick % recent.size])
-    action = Action { season: 1, player, move, inputs: Frozen.of(inputs) }
+    action = Action { season: 1, player, move: kind.move(1 - player), inputs: Frozen.of(inputs) }
     ledger.apply(action) catch _ { continue }
 
     if kind is :craft { crafted += 1 }

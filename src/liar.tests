@@ -1,11 +1,7 @@
-import ./samples { ann, bo, cy, forge, give, keeping }
+import ./samples { ann, forge_to_bo, forge_to_cy, keeping, six }
 import ./signatures { issue_key }
 
-const six = Committee.new(6)
-
-fn gifts(season: Size) -> List<Action> {
-  [give(ann, [forge(ann)], bo, season), give(ann, [forge(ann)], cy, season)]
-}
+fn gifts(season: Size) -> List<Action> { [forge_to_bo(season), forge_to_cy(season)] }
 
 // The truth is that the gift to Bo was endorsed.
 fn true_report(season: Size) -> Report {

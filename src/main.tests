@@ -1,6 +1,6 @@
 // These tests run the real main on a simulated machine.
 import server/scenarios { run_command, write_file }
-import ./samples { ann, bo, forge, give }
+import ./samples { forge_to_bo }
 import ./wiretap { Sighting }
 
 fn with_tool(scene: fn()) { scenarios.run(main, autostart: false, scene) }
@@ -128,7 +128,7 @@ test "with no cheaters, nothing freezes" with scenarios {
 fn main_with_double_spend() -> u8 {
   played = campaign.play(Settings { seasons: 1, players: 2 })
   var evidence = played.evidence()
-  evidence.sightings[give(ann, [forge(ann)], bo)] = Sighting { is_requested: true, final_at: 1 }
+  evidence.sightings[forge_to_bo()] = Sighting { is_requested: true, final_at: 1 }
   conclude(:simulated(played), evidence)
 }
 

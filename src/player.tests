@@ -1,11 +1,10 @@
-import ./committee { Committee }
 import ./messages { resend_interval }
-import ./samples { ann, bo, certified, craft, cy, keeping }
+import ./samples { ann, bo, certified, craft, cy, keeping, six }
 import ./signatures { Signed, issue_key }
 
 // Ann, when everyone has crafted a piece in season 1 and nothing has happened since.
 fn ann_in(season: Size) -> Client {
-  var client = Client.new(issue_key(:player(ann)), Committee.new(6), 3)
+  var client = Client.new(issue_key(:player(ann)), six, 3)
   var outbox = Outbox.new(:player(ann))
   for ended in 1..season {
     kept: List<Action> = if ended == 1 { [craft(ann), craft(bo), craft(cy)] } else { [] }

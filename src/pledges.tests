@@ -1,9 +1,7 @@
-import ./samples { ann, bo, certified, craft, cy, forge, give }
+import ./samples { ann, bo, certified, craft, cy, forge, forge_to_bo, forge_to_cy, give, six }
 import ./signatures { Roll, issue_key }
 
-fn pledges_of(member: Size) -> Pledges {
-  Pledges.new(issue_key(:validator(member)), Committee.new(6))
-}
+fn pledges_of(member: Size) -> Pledges { Pledges.new(issue_key(:validator(member)), six) }
 
 fn Pledges.accepts(edit self, action: Action) -> Bool {
   @endorse(issue_key(:player(action.player)).sign(action), Ledger.new(3)) is not none
@@ -23,9 +21,9 @@ fn proposal_with(endorsed: [Action], round: Size) -> Proposal {
 
 test "only the first action on a version is endorsed, as often as it's asked for" {
   var pledges = pledges_of(0)
-  expect pledges.accepts(give(ann, [forge(ann)], bo))
-  expect not pledges.accepts(give(ann, [forge(ann)], cy))
-  expect pledges.accepts(give(ann, [forge(ann)], bo))
+  expect pledges.accepts(forge_to_bo())
+  expect not pledges.accepts(forge_to_cy())
+  expect pledges.accepts(forge_to_bo())
 }
 
 test "a theft, a forged request or another season's request locks nothing" {
@@ -68,7 +66,7 @@ test "the next season starts with no endorsements and no vote" {
   vote = pledges.vote(proposal_with([], 1)) else panic("it should vote")
 
   pledges.open_next_season(certified(vote.statement.value))
-  gift = give(ann, [forge(ann)], bo, season: 2)
+  gift = forge_to_bo(season: 2)
   expect not pledges.accepts(craft(ann)) and pledges.accepts(gift)
 
   report = pledges.enter_round(1).statement

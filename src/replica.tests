@@ -1,6 +1,6 @@
-import ./samples { ann, bo, certified, craft, forge, give, keeping, piece }
+import ./samples { ann, bo, certified, craft, forge, give, keeping, piece, six }
 
-fn new_replica() -> Replica { Replica.new(Committee.new(6), 3) }
+fn new_replica() -> Replica { Replica.new(six, 3) }
 
 // Returns the messages that it sends in answer.
 fn Replica.hear(edit self, message: Message) -> List<Message> {

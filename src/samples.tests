@@ -1,12 +1,16 @@
-// Short ways for tests to write versions, actions and certificates.
-import ./actions { Action, Inputs, PieceId, PlayerId, Version }
+// The players, validators, actions and certificates that many tests share.
+import ./actions { Action, Inputs, Move, PieceId, PlayerId, Version }
 import ./checkpoints { Checkpoint, Vote }
-import ./committee { Committee }
+import ./committee { Committee, ValidatorId }
 import ./signatures { Certificate, Roll, issue_key }
 
 pub const ann: PlayerId = 0
 pub const bo: PlayerId = 1
 pub const cy: PlayerId = 2
+
+// The smallest committee that can withstand a liar, and its members.
+pub const six = Committee.new(6)
+pub const everyone: List<ValidatorId> = [0, 1, 2, 3, 4, 5]
 
 pub fn forge(player: PlayerId, number: Size = 1) -> Version { piece(player, 0, number) }
 
@@ -25,6 +29,21 @@ pub fn combine(player: PlayerId, take inputs: Inputs, season: Size = 1) -> Actio
 
 pub fn give(player: PlayerId, take inputs: Inputs, to: PlayerId, season: Size = 1) -> Action {
   Action { season, player, move: :give(to), inputs: Frozen.of(inputs) }
+}
+
+// Two rivals, which each give away the first version of Ann's forge.
+pub fn forge_to_bo(season: Size = 1) -> Action { give(ann, [forge(ann)], bo, season) }
+pub fn forge_to_cy(season: Size = 1) -> Action { give(ann, [forge(ann)], cy, season) }
+
+// A move without its recipient, for a test that draws its own.
+pub type MoveKind = craft | combine | give
+
+pub fn MoveKind.move(self, recipient: PlayerId) -> Move {
+  match self {
+    :craft => :craft
+    :combine => :combine
+    :give => :give(recipient)
+  }
 }
 
 // The statement, signed by all of a committee of this size.

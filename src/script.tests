@@ -1,4 +1,4 @@
-import ./samples { ann, bo, forge, piece }
+import ./samples { MoveKind, ann, bo, forge, piece }
 
 test "an empty script has four players, six validators and no liar" {
   expect parse(each("", "\n \n", "# Nothing."))
@@ -59,22 +59,15 @@ test "a request may say who sees it, and then that it's hidden" {
 type Player = Int where 0 <= it <= 29
 type Number = Size where it >= 1
 type Picks = List<(Player, Size, Number)> where it.size > 0
-type Kind = craft | combine | give
 
 test "any action reads back from its wording, legal or not" (
   player: Player,
-  kind: Kind,
+  kind: MoveKind,
   recipient: Player,
   picks: Picks,
 ) {
-  move: Move = match kind {
-    :craft => :craft
-    :combine => :combine
-    :give => :give(recipient)
-  }
-
   inputs = picks.map(((maker, serial, number)) => piece(maker, serial, number))
-  action = Action { season: 1, player, move, inputs: Frozen.of(inputs) }
+  action = Action { season: 1, player, move: kind.move(recipient), inputs: Frozen.of(inputs) }
   expect parse("players 30\n{names.action(action)}").steps is [(2, :request(request))]
     and request.action(1) == action
 }

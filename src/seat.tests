@@ -1,11 +1,10 @@
-import ./committee { Committee }
-import ./samples { ann, bo, certified, craft, forge, give, keeping }
+import ./samples { ann, bo, certified, craft, forge, forge_to_bo, give, keeping, six }
 import ./signatures { issue_key }
 
 // It leads the first round of season 1.
 fn new_seat(lies: Bool) -> Seat {
   key = issue_key(:validator(2))
-  Seat.new(Validator.new(key, Committee.new(6), 2), if lies { ScriptedLiar.new(key) } else { none })
+  Seat.new(Validator.new(key, six, 2), if lies { ScriptedLiar.new(key) } else { none })
 }
 
 // Returns whether it sends an endorsement.
@@ -20,7 +19,7 @@ test "only a liar endorses a rival, a theft or an illegal move" {
   var seat = new_seat(lies)
   expect seat.ask(craft(ann)) and seat.has_endorsed(craft(ann))
 
-  cheat = each(give(ann, [forge(ann)], bo), give(bo, [forge(ann)], ann), give(bo, [forge(bo)], bo))
+  cheat = each(forge_to_bo(), give(bo, [forge(ann)], ann), give(bo, [forge(bo)], bo))
   expect not seat.has_endorsed(cheat)
   expect seat.ask(cheat) == lies and seat.has_endorsed(cheat) == lies
 }

@@ -1,19 +1,13 @@
 import ./actions { ActionSet }
 import ./messages { Envelope }
-import ./samples { ann, bo, certified, craft, cy, forge, give, keeping }
+import ./samples { ann, certified, craft, everyone, forge, forge_to_bo, forge_to_cy, keeping, six }
 import ./signatures { issue_key }
 
 // Six validators on a network that takes one tick, and loses only what a test says.
 type Bench { validators: List<Validator>, in_flight: List<Envelope> = [], now: Tick = 0 }
 
-const everyone: List<Size> = [0, 1, 2, 3, 4, 5]
-
 fn Bench.new() -> Bench {
-  Bench {
-    validators: everyone.map(
-      member => Validator.new(issue_key(:validator(member)), Committee.new(6), 3)
-    ),
-  }
+  Bench { validators: everyone.map(member => Validator.new(issue_key(:validator(member)), six, 3)) }
 }
 
 // Hands one validator a message from Ann, and returns what it sends.
@@ -56,40 +50,37 @@ fn is_cut_off(envelope: Envelope, member: Size) -> Bool {
   envelope.from == :validator(member) or envelope.to == :validator(member)
 }
 
-fn to_bo() -> Action { give(ann, [forge(ann)], bo) }
-fn to_cy() -> Action { give(ann, [forge(ann)], cy) }
-
 test "a piece that's frozen by an even split can be used in the next season" {
   var bench = Bench.new()
-  expect bench.ask([0, 1, 2], to_bo()) == 3
-  expect bench.ask(everyone, to_cy()) == 3
+  expect bench.ask([0, 1, 2], forge_to_bo()) == 3
+  expect bench.ask(everyone, forge_to_cy()) == 3
   expect bench.ask(everyone, craft(ann)) == 0
 
   bench.run(season_length + 10, _ => false)
   expect bench.decision(everyone).checkpoint.kept == []
-  expect bench.ask(everyone, to_bo()) == 0
+  expect bench.ask(everyone, forge_to_bo()) == 0
   expect bench.ask(everyone, craft(ann, season: 2)) == 6
 }
 
 test "a final action that nobody published is kept, whoever is cut off" {
   var bench = Bench.new()
-  expect bench.ask([5], to_cy()) == 1
-  expect bench.ask(everyone, to_bo()) == 5
+  expect bench.ask([5], forge_to_cy()) == 1
+  expect bench.ask(everyone, forge_to_bo()) == 5
 
   absent = each(0..6)
   present = everyone.filter(member => member != absent)
   bench.run(season_length + 100, envelope => is_cut_off(envelope, absent))
-  expect bench.decision(present).checkpoint.kept == [to_bo()]
+  expect bench.decision(present).checkpoint.kept == [forge_to_bo()]
   expect bench.decision(present).round == if absent == 2 { 2 } else { 1 }
 
   bench.run(20, _ => false)
-  expect bench.decision(everyone).checkpoint.kept == [to_bo()]
+  expect bench.decision(everyone).checkpoint.kept == [forge_to_bo()]
   expect bench.ask(everyone, craft(ann, season: 2)) == 0
 }
 
 test "a decision that only one validator saw is repeated by the next leader" {
   var bench = Bench.new()
-  expect bench.ask([0, 1, 2], to_bo()) == 3
+  expect bench.ask([0, 1, 2], forge_to_bo()) == 3
 
   // With all six reports the gift is ruled out, but only validator 5 hears the votes.
   bench.run(season_length + 10, envelope => {
@@ -130,12 +121,12 @@ test "one validator can't close the season early, but two can" {
   expect bench.validators[0].pledges.round == 3
 }
 
-type Seat = Int where 0 <= it <= 11
+type Signer = Int where 0 <= it <= 11
 type EarlyRound = Int where 1 <= it <= 6
 
 // Eleven validators can have two liars, and seat 11 is an outsider's.
 test "a validator is in the latest round that three of eleven have reported" (
-  reports: List<(Seat, EarlyRound)>,
+  reports: List<(Signer, EarlyRound)>,
 ) {
   var validator = Validator.new(issue_key(:validator(0)), Committee.new(11), 2)
   var outbox = Outbox.new(:validator(0))

@@ -1,4 +1,4 @@
-import ./samples { ann, bo, certified, craft, keeping }
+import ./samples { ann, bo, certified, craft, everyone, keeping }
 import ./signatures { Node, issue_key }
 
 test "an action is only requested if its own player signed it" {
@@ -54,8 +54,8 @@ test "an endorsement is late once its own season's decision has been sent" {
   }
 
   sighting = wiretap.sightings[ended]
-  expect sighting.endorsers.keys() == [0, 1, 2, 3, 4, 5][..timely_count]
-  expect sighting.late_endorsers.keys() == [0, 1, 2, 3, 4, 5][timely_count..]
+  expect sighting.endorsers.keys() == everyone[..timely_count]
+  expect sighting.late_endorsers.keys() == everyone[timely_count..]
   expect sighting.final_at == if timely_count >= 5 { 4 } else { none }
   expect wiretap.sightings[open].final_at == 4
 }
