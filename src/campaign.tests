@@ -29,6 +29,13 @@ test "the audit passes when every player cheats" {
   expect sightings.any(sighting => sighting.final_at is not none and not sighting.is_published)
 }
 
+// Nobody can freeze an honest player's pieces.
+fn Campaign.expect_only_cheaters_frozen(self) {
+  for freeze in @freezes() {
+    expect freeze.requests.all(request => @settings.is_cheater(request.player))
+  }
+}
+
 type Cheaters = Int where 0 <= it <= 3
 type Validators = Int where 6 <= it <= 11
 type Loss = Int where 0 <= it <= 60
@@ -55,10 +62,7 @@ test "every season closes and the audit passes, whatever the liar does" (
     }
   }
 
-  // Nobody can freeze an honest player's pieces.
-  for freeze in campaign.freezes() {
-    expect freeze.requests.all(request => campaign.settings.is_cheater(request.player))
-  }
+  campaign.expect_only_cheaters_frozen()
 }
 
 test "a silent leader costs a round, and nothing else" {
@@ -298,9 +302,7 @@ test "a liar that replays earlier seasons wins no vote, and harms nobody" {
     expect vote.checkpoint.kept.all(action => action.season == vote.season)
   }
 
-  for freeze in campaign.freezes() {
-    expect freeze.requests.all(request => campaign.settings.is_cheater(request.player))
-  }
+  campaign.expect_only_cheaters_frozen()
 }
 
 // A network that keeps splitting the nodes in two, and holds back all that crosses the gap. It also
@@ -373,7 +375,5 @@ test "with two liars of eleven and a split network, every season closes once it 
   }
 
   expect violations(campaign.evidence()) == []
-  for freeze in campaign.freezes() {
-    expect freeze.requests.all(request => campaign.settings.is_cheater(request.player))
-  }
+  campaign.expect_only_cheaters_frozen()
 }

@@ -1,9 +1,20 @@
 // These tests run the real main on a simulated machine.
-import server/scenarios { run_command, write_file }
+import server/scenarios { CommandResult, run_command, write_file }
 import ./samples { forge_to_bo }
 import ./wiretap { Sighting }
 
 fn with_tool(scene: fn()) { scenarios.run(main, autostart: false, scene) }
+
+fn play_script(contents: [u8]) -> CommandResult {
+  write_file("script.txt", contents)
+  run_command("--play script.txt")
+}
+
+// Expects the command to have been refused with nothing printed, and returns what it said.
+fn refusal(ran: CommandResult) -> Text {
+  expect ran.exit_code == 2 and ran.stdout == ""
+  ran.stderr
+}
 
 const small_campaign: [u8] = embed "../test/small_campaign.out"
 
@@ -55,28 +66,26 @@ test "a seed repeats a run, and another seed doesn't" with scenarios {
 
 test "settings that can't work are refused" with scenarios {
   with_tool(() => {
-    refused = run_command(
-      each(
-        "--validators 5",
-        "--players 1",
-        "--seasons 0",
-        "--loss 100",
-        "--loss -1",
-        "--cheaters 5",
-        "--players 9223372036854775807",
-        "--validators 9223372036854775807",
-      )
+    args = each(
+      "--validators 5",
+      "--players 1",
+      "--seasons 0",
+      "--loss 100",
+      "--loss -1",
+      "--cheaters 5",
+      "--players 9223372036854775807",
+      "--validators 9223372036854775807",
     )
-    expect refused.exit_code == 2 and refused.stdout == ""
+
+    _ = refusal(run_command(args))
   })
 }
 
 test "--no-liar and --liar are refused together, whatever the kind of liar" with scenarios {
   with_tool(() => {
     liar = "--liar{each(" ", "=")}{each("two-faced", "denier", "silent")}"
-    refused = run_command(each("--no-liar {liar}", "{liar} --seed 2 --no-liar"))
-    expect refused.exit_code == 2 and refused.stdout == ""
-    expect refused.stderr.contains("--no-liar") and refused.stderr.contains("--liar")
+    said = refusal(run_command(each("--no-liar {liar}", "{liar} --seed 2 --no-liar")))
+    expect said.contains("--no-liar") and said.contains("--liar")
   })
 }
 
@@ -169,11 +178,9 @@ test "a script is played, and its end closes the season" with scenarios {
 
 test "a bare CR ends a line, so a comment doesn't swallow the steps" with scenarios {
   with_tool(() => {
-    write_file(
-      "script.txt",
-      "# mine\rplayers 2\r\n\rAnn crafts ann-1 with ann-forge v1\nAnn gives ann-1 v1 to Bo\rclose\r",
+    printed = play_script(
+      "# mine\rplayers 2\r\n\rAnn crafts ann-1 with ann-forge v1\nAnn gives ann-1 v1 to Bo\rclose\r"
     )
-    printed = run_command("--play script.txt")
     expect printed.exit_code == 0
       and printed.stdout.lines().first_items(6) == [
         "4: Ann crafts ann-1 with ann-forge v1: final, endorsed by V1 V2 V3 V4 V5 V6",
@@ -188,13 +195,8 @@ test "a bare CR ends a line, so a comment doesn't swallow the steps" with scenar
 
 test "a script's first wrong line is named, and nothing is played" with scenarios {
   with_tool(() => {
-    write_file(
-      "script.txt",
-      "players 2\nAnn crafts ann-1 with ann-forge v1\n\nAnn gives ann-1 v1 to Cy\ncut V7\n",
-    )
-    refused = run_command("--play script.txt")
-    expect refused.exit_code == 2 and refused.stdout == ""
-    expect refused.stderr == "pieces: line 4: there's no such player: Cy\n"
+    text = "players 2\nAnn crafts ann-1 with ann-forge v1\n\nAnn gives ann-1 v1 to Cy\ncut V7\n"
+    expect refusal(play_script(text)) == "pieces: line 4: there's no such player: Cy\n"
   })
 }
 
@@ -209,10 +211,7 @@ test "a wrong replace, or a setting below one, is named and nothing is played" w
       ),
     )
 
-    write_file("script.txt", text)
-    refused = run_command("--play script.txt")
-    expect refused.exit_code == 2 and refused.stdout == ""
-    expect refused.stderr == "pieces: {message}\n"
+    expect refusal(play_script(text)) == "pieces: {message}\n"
   })
 }
 
@@ -225,37 +224,33 @@ test "an error says what's really wrong with the line" with scenarios {
       ("swap V1", "replace"),
     )
 
-    write_file("script.txt", "close\n{line}\n")
-    refused = run_command("--play script.txt")
-    expect refused.exit_code == 2 and refused.stdout == ""
-    expect refused.stderr.starts_with("pieces: line 2: ") and refused.stderr.contains(words)
+    said = refusal(play_script("close\n{line}\n"))
+    expect said.starts_with("pieces: line 2: ") and said.contains(words)
   })
 }
 
 test "bytes that aren't UTF-8 make a step malformed, but not a comment" with scenarios {
   with_tool(() => {
-    write_file("script.txt", concat(["# caf", [u8(0xe9)], "\nclose", [u8(0xe9)]]))
-    refused = run_command("--play script.txt")
-    expect refused.exit_code == 2 and refused.stderr.starts_with("pieces: line 2: ")
+    contents = concat(["# caf", [u8(0xe9)], "\nclose", [u8(0xe9)]])
+    expect refusal(play_script(contents)).starts_with("pieces: line 2: ")
   })
 }
 
 test "--play needs a readable file, and no other option" with scenarios {
   with_tool(() => {
     write_file("script.txt", "close\n")
-    refused = run_command(
-      each(
-        "--play",
-        "--play missing.txt",
-        "--play .",
-        "--play script.txt --seed 1",
-        "--no-liar --play script.txt",
-        "--play=script.txt --players=4",
-        "--play script.txt --help",
-        "--play script.txt --play script.txt",
-        "--play script.txt script.txt",
-      )
+    args = each(
+      "--play",
+      "--play missing.txt",
+      "--play .",
+      "--play script.txt --seed 1",
+      "--no-liar --play script.txt",
+      "--play=script.txt --players=4",
+      "--play script.txt --help",
+      "--play script.txt --play script.txt",
+      "--play script.txt script.txt",
     )
-    expect refused.exit_code == 2 and refused.stdout == "" and refused.stderr != ""
+
+    expect refusal(run_command(args)) != ""
   })
 }
