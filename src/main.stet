@@ -4,15 +4,15 @@ import io
 import ./audit { Evidence, Violation }
 import ./campaign { Campaign, Settings }
 import ./chronicle { chronicle }
-import ./performance { Performance, perform }
+import ./playback { Playback }
 import ./script
 
-type Run = simulated(Campaign) | scripted(Performance)
+type Run = simulated(Campaign) | scripted(Playback)
 
 fn main() -> u8 {
   // The run that's printed is the one that's audited, and the audit sets the exit code.
   claim before conclude(played, evidence) { identical(evidence, played.evidence()) }
-  claim (campaign.play never called and perform never called)
+  claim (campaign.play never called and playback.play never called)
     or (last conclude returned code and code == result)
 
   settings = read_settings() catch e { return cli.report(e) }
@@ -22,7 +22,7 @@ fn main() -> u8 {
       return io.report(2, "pieces: line {bad.number}: {bad.problem.message()}")
     }
 
-    :scripted(perform(parsed))
+    :scripted(playback.play(parsed))
   } else {
     :simulated(campaign.play(settings))
   }

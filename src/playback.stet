@@ -6,9 +6,9 @@ import ./names
 import ./script { Script }
 import ./stage { Closing, Outcome, Reason, Stage }
 
-pub type Performance { pub readonly stage: Stage, lines: List<Text> }
+pub type Playback { pub readonly stage: Stage, lines: List<Text> }
 
-pub fn perform(script: Script) -> Performance {
+pub fn play(script: Script) -> Playback {
   var stage = Stage.new(script.cast), lines = List<Text>()
   for (line, step) in script.steps {
     match step {
@@ -25,10 +25,10 @@ pub fn perform(script: Script) -> Performance {
 
   for member in 0..script.cast.validators { stage.join(member) }
   lines.append(closing_lines("end", stage.close()))
-  Performance { stage, lines }
+  Playback { stage, lines }
 }
 
-pub fn Performance.print<E>(self, violations: [Violation], print: fn(Str) fails E) {
+pub fn Playback.print<E>(self, violations: [Violation], print: fn(Str) fails E) {
   record = Record {
     ledger: @stage.ledger(),
     sightings: @stage.wiretap.sightings,

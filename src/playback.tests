@@ -4,14 +4,14 @@ import ./audit { violations }
 import ./script { Request, parse }
 import ./script_model { random_script }
 
-fn Performance.transcript(self) -> Text {
+fn Playback.transcript(self) -> Text {
   var printed = ""
   @print(violations(@stage.evidence()), line => printed.add("{line}\n"))
   printed
 }
 
 fn expect_transcript(script: Str, expected: Str) {
-  expect perform(parse(script)).transcript() == "{expected}\n"
+  expect play(parse(script)).transcript() == "{expected}\n"
 }
 
 test "each kind of refusal has its reason" {
@@ -619,7 +619,7 @@ test "a replacement reports what the old validator endorsed, so a hidden action 
     Ann gives ann-forge v1 to Bo
     """
 
-  expect perform(parse(script)).lines[..6] == [
+  expect play(parse(script)).lines[..6] == [
     "3: Ann crafts ann-1 with ann-forge v1: final, endorsed by V2 V3 V4 V5 V6",
     "4: V2 is replaced",
     "5: season 1 closes",
@@ -807,7 +807,7 @@ test "any script prints what the model does, and passes the audit" (
 ) {
   (replaces, is_tight) = (each(false, true), each(false, true))
   model = random_script(seed, size, has_liar, step_count: 60, replaces, is_tight)
-  played = perform(parse(model.script.join("\n")))
+  played = play(parse(model.script.join("\n")))
   expect played.lines == model.printed
   listed = played.stage.freezes()
     .flat_map(freeze => { freeze.versions.map(version => (freeze.season, version)) })
@@ -846,7 +846,7 @@ test "a request that's called final is kept, and no version is in two that are k
   }))
 
   var final = Set<Action>(), spent = Set<Version>()
-  for row in perform(script).lines {
+  for row in play(script).lines {
     if row.contains(": final, ") { final.add(requests[row.cut(':').0]) }
     if row.words().list() is ["line", line, "dropped,", ..] { expect not final.has(requests[line]) }
     if row.words().list() is ["line", line, "kept,", ..] {
@@ -911,7 +911,7 @@ fn bundle(count: Size, number: Size = 1) -> Text {
 // All that playing and auditing the script asks the heap for, which is more than it ever holds.
 fn bytes_to_play(text: Str) -> Int {
   script = parse(text)
-  sim.bytes_allocated(() => { expect violations(perform(script).stage.evidence()) == [] })
+  sim.bytes_allocated(() => { expect violations(play(script).stage.evidence()) == [] })
 }
 
 test "combining pieces takes less memory than crafting them did" {
