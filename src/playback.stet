@@ -6,7 +6,7 @@ import ./names
 import ./script { Script }
 import ./stage { Closing, Outcome, Reason, Stage }
 
-pub type Playback { pub readonly stage: Stage, lines: List<Text> }
+pub type Playback { pub readonly stage: Stage, pub readonly lines: List<Text> }
 
 pub fn play(script: Script) -> Playback {
   var stage = Stage.new(script.cast), lines = List<Text>()

@@ -1,18 +1,5 @@
-import sim
-import ./actions { Action, Version }
-import ./audit { violations }
-import ./script { Request, parse }
-import ./script_model { random_script }
-
-fn Playback.transcript(self) -> Text {
-  var printed = ""
-  @print(violations(@stage.evidence()), line => printed.add("{line}\n"))
-  printed
-}
-
-fn expect_transcript(script: Str, expected: Str) {
-  expect play(parse(script)).transcript() == "{expected}\n"
-}
+import ./script { parse }
+import ./transcripts { expect_transcript }
 
 test "each kind of refusal has its reason" {
   script = """
@@ -796,145 +783,4 @@ test "an input that doesn't exist yet may still be made" {
     """
 
   expect_transcript(script, expected)
-}
-
-type CommitteeSize = Size where 6 <= it <= 12
-
-test "any script prints what the model does, and passes the audit" (
-  seed: Int,
-  size: CommitteeSize,
-  has_liar: Bool,
-) {
-  (replaces, is_tight) = (each(false, true), each(false, true))
-  model = random_script(seed, size, has_liar, step_count: 60, replaces, is_tight)
-  played = play(parse(model.script.join("\n")))
-  expect played.lines == model.printed
-  listed = played.stage.freezes()
-    .flat_map(freeze => { freeze.versions.map(version => (freeze.season, version)) })
-
-  expect Set.of(listed) == model.frozen
-  expect played.transcript().ends_with("\nAudit passed\n")
-}
-
-test "the random scripts reach every kind of row" {
-  replaces = each(false, true)
-  printed = List
-    .filled_by(20, seed => {
-      random_script(seed, size: 6, has_liar: true, step_count: 60, replaces).printed.join("\n")
-    })
-    .join("\n")
-
-  expect printed.contains("is replaced") == replaces
-  for words in [
-    ": final", ": short", "cut off", "illegal move", "is spent", "is unknown", "is Bo's",
-    "rival on", "frozen: ", " kept", " dropped", "too few to close",
-  ] {
-    expect printed.contains(words)
-  }
-}
-
-// This reads only the printed rows, and knows nothing of how a checkpoint is worked out.
-test "a request that's called final is kept, and no version is in two that are kept" (
-  seed: Int,
-  size: CommitteeSize,
-  has_liar: Bool,
-) {
-  model = random_script(seed, size, has_liar, step_count: 60, replaces: each(false, true))
-  script = parse(model.script.join("\n"))
-  requests = Map.of_pairs(script.steps.filter_map(((line, step)) => {
-    if step is :request(request) { ("{line}", request.action(1)) } else { none }
-  }))
-
-  var final = Set<Action>(), spent = Set<Version>()
-  for row in play(script).lines {
-    if row.contains(": final, ") { final.add(requests[row.cut(':').0]) }
-    if row.words().list() is ["line", line, "dropped,", ..] { expect not final.has(requests[line]) }
-    if row.words().list() is ["line", line, "kept,", ..] {
-      final.swap_remove(requests[line])
-      for input in requests[line].inputs { expect spent.add(input) }
-    }
-  }
-
-  expect final.is_empty()
-}
-
-// Gives the request every chance but the liar's help: everyone joins, every certificate is sent,
-// and every honest validator is asked.
-fn can_be_made_final(take stage: Stage, earlier: [Request], request: Request) -> Bool {
-  for member in 0..stage.cast.validators { stage.join(member) }
-  for other in earlier {
-    _ = stage.request(0, Request { ..other, shown_to: Set(), is_hidden: false })
-  }
-
-  honest = stage.committee.members.filter(member => stage.seats[member].liar is none)
-  stage.request(0, Request { ..request, shown_to: Set.of(honest) }).is_final
-}
-
-// The validators are the judges here, and no model says what's frozen.
-test "no request on a frozen version can become final without the liar's help" (
-  seed: Int,
-  size: CommitteeSize,
-) {
-  set_time_limit(120s)
-
-  replaces = each(false, true)
-  model = random_script(seed, size, has_liar: true, step_count: 60, replaces, is_tight: true)
-  script = parse(model.script.join("\n"))
-  var stage = Stage.new(script.cast), this_season = List<Request>()
-  for (line, step) in script.steps {
-    match step {
-      :request(request) => {
-        frozen = stage.request(line, request).frozen
-        this_season.push(request)
-        for other in this_season {
-          if other.inputs.any(input => frozen.has(input)) {
-            expect not can_be_made_final(stage, this_season, other)
-          }
-        }
-      }
-      :cut(member) => stage.cut(member)
-      :join(member) => stage.join(member)
-      :replace(member) => stage.replace(member)
-      :close => if stage.close() is not none { this_season.clear() }
-    }
-  }
-}
-
-fn crafts(count: Size) -> Text {
-  List.filled_by(count, at => "Ann crafts ann-{at + 1} with ann-forge v{at + 1}\n").join("")
-}
-
-fn bundle(count: Size, number: Size = 1) -> Text {
-  List.filled_by(count, at => "ann-{at + 1} v{number}").join(" + ")
-}
-
-// All that playing and auditing the script asks the heap for, which is more than it ever holds.
-fn bytes_to_play(text: Str) -> Int {
-  script = parse(text)
-  sim.bytes_allocated(() => { expect violations(play(script).stage.evidence()) == [] })
-}
-
-test "combining pieces takes less memory than crafting them did" {
-  to_craft = bytes_to_play(crafts(500))
-  expect bytes_to_play("{crafts(500)}Ann combines {bundle(500)}") - to_craft < to_craft
-}
-
-test "whatever becomes of a request, twice the pieces take about twice the memory to play" {
-  is_gift = each(false, true)
-  (before, options, after) = each(
-    ("", "", ""),
-    ("", ", hidden", ""),
-    ("", ", shown to V1 V2 V3 V4", ""),
-    ("", ", shown to V6", "replace V6"),
-    ("cut V1", "", "close\nreplace V6\njoin V1"),
-    ("Ann gives ann-1 v1 to Cy, shown to V1 V2 V3", "", ""),
-  )
-
-  [small, large] = [100, 200].map(count => {
-    request = if is_gift { "gives {bundle(count)} to Bo" } else { "combines {bundle(count)}" }
-    without = "liar V6\n{crafts(count)}{before}\n"
-    bytes_to_play("{without}Ann {request}{options}\n{after}") - bytes_to_play("{without}{after}")
-  }) else panic("there are two sizes")
-
-  expect large < small * 5 / 2
 }
