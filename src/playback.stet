@@ -3,29 +3,42 @@ import ./audit { Violation }
 import ./chronicle { Record, print_ending }
 import ./committee { ValidatorId }
 import ./names
-import ./script { Script }
+import ./script { Script, Step }
 import ./stage { Closing, Outcome, Reason, Stage }
 
 pub type Playback { pub readonly stage: Stage, pub readonly lines: List<Text> }
 
+// What came of one step.
+pub type Event = requested(Outcome) | cut | joined | replaced(ValidatorId) | closed(Closing?)
+
 pub fn play(script: Script) -> Playback {
   var stage = Stage.new(script.cast), lines = List<Text>()
   for (line, step) in script.steps {
-    match step {
-      :request(request) => lines.append(outcome_lines(line, stage.request(line, request)))
-      :cut(member) => stage.cut(member)
-      :join(member) => stage.join(member)
-      :replace(member) => {
-        stage.replace(member)
-        lines.push("{line}: {names.validator(member)} is replaced")
-      }
-      :close => lines.append(closing_lines("{line}", stage.close()))
-    }
+    lines.append(event_lines(line, play_step(edit stage, line, step)))
   }
 
   for member in 0..script.cast.validators { stage.join(member) }
   lines.append(closing_lines("end", stage.close()))
   Playback { stage, lines }
+}
+
+pub fn play_step(edit stage: Stage, line: Size, step: Step) -> Event {
+  match step {
+    :request(request) => :requested(stage.request(line, request))
+    :cut(member) => {
+      stage.cut(member)
+      :cut
+    }
+    :join(member) => {
+      stage.join(member)
+      :joined
+    }
+    :replace(member) => {
+      stage.replace(member)
+      :replaced(member)
+    }
+    :close => :closed(stage.close())
+  }
 }
 
 pub fn Playback.print<E>(self, violations: [Violation], print: fn(Str) fails E) {
@@ -38,6 +51,15 @@ pub fn Playback.print<E>(self, violations: [Violation], print: fn(Str) fails E) 
 
   for line in @lines { print(line) }
   print_ending(record, violations, print)
+}
+
+fn event_lines(line: Size, event: Event) -> List<Text> {
+  match event {
+    :requested(outcome) => outcome_lines(line, outcome)
+    :cut | :joined => []
+    :replaced(member) => ["{line}: {names.validator(member)} is replaced"]
+    :closed(closing) => closing_lines("{line}", closing)
+  }
 }
 
 fn outcome_lines(line: Size, outcome: Outcome) -> List<Text> {

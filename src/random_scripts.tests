@@ -1,6 +1,6 @@
 // Plays random scripts, and checks them against the slow model and against the rules themselves.
 import ./actions { Action, Version }
-import ./playback { play }
+import ./playback { play, play_step }
 import ./script { Request, parse }
 import ./script_model { random_script }
 import ./stage { Stage }
@@ -90,20 +90,15 @@ test "no request on a frozen version can become final without the liar's help" (
   script = parse(model.script.join("\n"))
   var stage = Stage.new(script.cast), this_season = List<Request>()
   for (line, step) in script.steps {
-    match step {
-      :request(request) => {
-        frozen = stage.request(line, request).frozen
-        this_season.push(request)
-        for other in this_season {
-          if other.inputs.any(input => frozen.has(input)) {
-            expect not can_be_made_final(stage, this_season, other)
-          }
-        }
+    event = play_step(edit stage, line, step)
+    if step is :request(request) { this_season.push(request) }
+    if event is :closed(some(_)) { this_season.clear() }
+
+    :requested(outcome) = event else continue
+    for request in this_season {
+      if request.inputs.any(input => outcome.frozen.has(input)) {
+        expect not can_be_made_final(stage, this_season, request)
       }
-      :cut(member) => stage.cut(member)
-      :join(member) => stage.join(member)
-      :replace(member) => stage.replace(member)
-      :close => if stage.close() is not none { this_season.clear() }
     }
   }
 }
