@@ -17,11 +17,22 @@ fn refusal(ran: CommandResult) -> Text {
 }
 
 const small_campaign: [u8] = embed "../test/small_campaign.out"
+const eleven_validators: [u8] = embed "../test/eleven_validators.out"
 
 test "a small campaign prints its histories and its freeze" with scenarios {
   with_tool(() => {
     printed = run_command("--seed 14 --seasons 2 --players 2 --cheaters 1")
     expect printed.exit_code == 0 and printed.stdout.bytes == small_campaign
+  })
+}
+
+test "a campaign with eleven validators, a denier and a poor network prints its run"
+    with scenarios {
+  with_tool(() => {
+    printed = run_command(
+      "--seed 3 --seasons 2 --players 2 --cheaters 1 --validators 11 --liar denier --loss 40"
+    )
+    expect printed.exit_code == 0 and printed.stdout.bytes == eleven_validators
   })
 }
 
@@ -212,6 +223,19 @@ test "a wrong replace, or a setting below one, is named and nothing is played" w
     )
 
     expect refusal(play_script(text)) == "pieces: {message}\n"
+  })
+}
+
+test "a validators line vouches for the liar past a stray comma, but not past a step"
+    with scenarios {
+  with_tool(() => {
+    (text, start) = each(
+      ("liar V7\nAnn, gives ann-1 v1 to Bo\nvalidators 7\n", "line 2: the right form is"),
+      ("liar V7\nAnn gives, ann-1 v1 to Bo\nvalidators 7\n", "line 1: there's no such validator"),
+      ("liar V9\nclose\nvalidators 9\n", "line 1: there's no such validator"),
+    )
+
+    expect refusal(play_script(text)).starts_with("pieces: {start}")
   })
 }
 

@@ -339,3 +339,50 @@ test "with eleven validators, a cut one can tip a checkpoint" {
 
   expect_transcript(script, expected)
 }
+
+test "the same pieces in another order make a rival" {
+  script = """
+    # The same pieces in another order make a rival.
+    players 2
+    Bo crafts bo-1 with bo-forge v1
+    Bo gives bo-1 v1 + bo-forge v2 to Ann, shown to V1 V2 V3
+    Bo gives bo-forge v2 + bo-1 v1 to Ann
+    Bo combines bo-1 v1 + bo-1 v1, shown to V1
+    """
+
+  expected = """
+    3: Bo crafts bo-1 with bo-forge v1: final, endorsed by V1 V2 V3 V4 V5 V6
+    4: Bo gives bo-1 v1 + bo-forge v2 to Ann: short, endorsed by V1 V2 V3
+    5: Bo gives bo-forge v2 + bo-1 v1 to Ann: short, endorsed by V4 V5 V6
+      V1 V2 V3: rival on line 4
+      frozen: bo-forge v2, bo-1 v1
+    6: Bo combines bo-1 v1 + bo-1 v1: short, endorsed by nobody
+      V1: illegal move
+      frozen: bo-1 v1
+    end: season 1 closes
+      line 3 kept, left out by nobody
+      line 4 dropped, left out by V4 V5 V6
+      line 5 dropped, left out by V1 V2 V3
+      line 6 dropped, left out by V1 V2 V3 V4 V5 V6
+
+    Pieces
+      ann-forge: owned by Ann
+        v1   at the start          dealt to Ann
+      bo-forge: owned by Bo
+        v1   at the start          dealt to Bo
+        v2   season 1, line 3      Bo crafts bo-1 with bo-forge v1
+             season 1              frozen, then freed by the checkpoint
+      bo-1: owned by Bo, strength 1
+        v1   season 1, line 3      Bo crafts bo-1 with bo-forge v1
+             season 1              frozen, then freed by the checkpoint
+
+    Freezes
+      season 1: bo-1 v1 (freed), bo-forge v2 (freed)
+        dropped  Bo gives bo-1 v1 + bo-forge v2 to Ann, endorsed by V1 V2 V3
+        dropped  Bo gives bo-forge v2 + bo-1 v1 to Ann, endorsed by V4 V5 V6
+
+    Audit passed
+    """
+
+  expect_transcript(script, expected)
+}

@@ -278,3 +278,106 @@ test "a replacement reports what the old validator endorsed, so a hidden action 
     "  V1 V2 V3 V4 V5: ann-forge v1 is spent",
   ]
 }
+
+test "a cut validator's endorsement binds its replacement" {
+  script = """
+    # A cut validator's endorsement binds its replacement.
+    players 3
+    Ann gives ann-forge v1 to Bo, shown to V1 V2 V3 V4
+    cut V1
+    replace V1
+    Ann gives ann-forge v1 to Cy, shown to V1
+    replace V2
+    close
+    """
+
+  expected = """
+    3: Ann gives ann-forge v1 to Bo: short, endorsed by V1 V2 V3 V4
+    5: V1 is replaced
+    6: Ann gives ann-forge v1 to Cy: short, endorsed by nobody
+      V1: rival on line 3
+    7: V2 is replaced
+    8: season 1 closes
+      line 3 kept, left out by V5 V6
+      line 6 dropped, left out by V1 V2 V3 V4 V5 V6
+    end: season 2 closes
+
+    Pieces
+      ann-forge: owned by Bo
+        v1   at the start          dealt to Ann
+        v2   season 1, checkpoint  Ann gives ann-forge v1 to Bo
+      bo-forge: owned by Bo
+        v1   at the start          dealt to Bo
+      cy-forge: owned by Cy
+        v1   at the start          dealt to Cy
+
+    No freezes
+
+    Audit passed
+    """
+
+  expect_transcript(script, expected)
+}
+
+test "each season's freezes are listed by who was honest as it ended" {
+  script = """
+    # The same two requests in three seasons. The liar is replaced during the second.
+    players 3
+    liar V6
+    Ann gives ann-forge v1 to Bo, shown to V1 V2
+    Ann gives ann-forge v1 to Cy, shown to V3 V6
+    close
+    Ann gives ann-forge v1 to Bo, shown to V1 V2
+    Ann gives ann-forge v1 to Cy, shown to V3 V6
+    replace V6
+    Ann gives ann-forge v1 to Cy, shown to V3
+    close
+    Ann gives ann-forge v1 to Bo, shown to V1 V2
+    Ann gives ann-forge v1 to Cy, shown to V3 V6
+    """
+
+  expected = """
+    4: Ann gives ann-forge v1 to Bo: short, endorsed by V1 V2
+    5: Ann gives ann-forge v1 to Cy: short, endorsed by V3 V6
+      frozen: ann-forge v1
+    6: season 1 closes
+      line 4 dropped, left out by V3 V4 V5 V6
+      line 5 dropped, left out by V1 V2 V4 V5 V6
+    7: Ann gives ann-forge v1 to Bo: short, endorsed by V1 V2
+    8: Ann gives ann-forge v1 to Cy: short, endorsed by V3 V6
+      frozen: ann-forge v1
+    9: V6 is replaced
+    10: Ann gives ann-forge v1 to Cy: short, endorsed by V3 V6
+    11: season 2 closes
+      line 7 dropped, left out by V3 V4 V5 V6
+      line 8 dropped, left out by V1 V2 V4 V5 V6
+    12: Ann gives ann-forge v1 to Bo: short, endorsed by V1 V2
+    13: Ann gives ann-forge v1 to Cy: short, endorsed by V3 V6
+      frozen: ann-forge v1
+    end: season 3 closes
+      line 12 dropped, left out by V3 V4 V5 V6
+      line 13 dropped, left out by V1 V2 V4 V5
+
+    Pieces
+      ann-forge: owned by Ann
+        v1   at the start          dealt to Ann
+             season 1              frozen, then freed by the checkpoint
+             season 3              frozen, then freed by the checkpoint
+      bo-forge: owned by Bo
+        v1   at the start          dealt to Bo
+      cy-forge: owned by Cy
+        v1   at the start          dealt to Cy
+
+    Freezes
+      season 1: ann-forge v1 (freed)
+        dropped  Ann gives ann-forge v1 to Bo, endorsed by V1 V2
+        dropped  Ann gives ann-forge v1 to Cy, endorsed by V3 V6
+      season 3: ann-forge v1 (freed)
+        dropped  Ann gives ann-forge v1 to Bo, endorsed by V1 V2
+        dropped  Ann gives ann-forge v1 to Cy, endorsed by V3 V6
+
+    Audit passed
+    """
+
+  expect_transcript(script, expected)
+}
