@@ -53,19 +53,18 @@ pub fn read_validator(word: Str) -> ValidatorId? {
 }
 
 pub fn read_piece(word: Str) -> PieceId? {
-  (maker, some(suffix)) = word.cut('-') else return none
-  initial = maker.first_chars(1)
-  forge = try read_player(initial.upper_ascii() + maker[initial.size..])
-  id = PieceId { forge, serial: if suffix == "forge" { 0 } else { try read_number(suffix) } }
-  if piece(id) == word { id } else { none }
+  (maker, serial) = try split_piece(word)
+  PieceId { forge: try read_player(maker[..1].upper_ascii() + maker[1..]), serial }
 }
 
 // True if the word is shaped like a piece's name, even if no player could have its maker's.
-pub fn is_like_piece(word: Str) -> Bool {
-  (maker, some(suffix)) = word.cut('-') else return false
-  maker != ""
-    and maker.bytes.all(byte => byte is 'a'..='z' | '0'..='9')
-    and (suffix == "forge" or read_number(suffix) is not none)
+pub fn is_like_piece(word: Str) -> Bool { split_piece(word) is not none }
+
+// Returns the maker's name, which is in lower case, and the piece's serial.
+fn split_piece(word: Str) -> (Str, Size)? {
+  (maker, some(suffix)) = word.cut('-') else return none
+  if maker == "" or not maker.bytes.all(byte => byte is 'a'..='z' | '0'..='9') { return none }
+  (maker, if suffix == "forge" { 0 } else { try read_number(suffix) })
 }
 
 pub fn read_version_number(word: Str) -> Size? { read_number(try word.strip_prefix("v")) }
