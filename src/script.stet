@@ -97,7 +97,7 @@ pub fn parse(text: Str) -> Script {
     lines.push(Line { number: at + 1, clauses: line.split(',').map(part => part.words().list()) })
   }
 
-  first_step = lines.find_where(line => line.looks_like_step()) else lines.size
+  first_step = lines.find_where(line => line.ends_settings()) else lines.size
   cast = read_cast(lines[..first_step])
   steps = lines[first_step..].map(line => {
     (
@@ -111,14 +111,28 @@ pub fn parse(text: Str) -> Script {
 
 fn Line.keyword(self) -> Str? { @clauses[0].first() }
 
-// The second word counts even if a stray comma comes before it.
+// A line is taken for a request if its second word is a verb. That holds even if a stray comma
+// comes before the verb, so that the line is shown a request's right form.
 fn Line.verb(self) -> Verb? {
-  Verb.from_name(try @clauses.flat_map(words => copy words).get(1))
+  var skipped = 0
+  for words in @clauses {
+    if words.get(1 - skipped) is some(second) { return Verb.from_name(second) }
+    skipped += words.size
+  }
+
+  none
 }
 
-fn Line.looks_like_step(self) -> Bool {
-  @clauses[0] is ["cut" | "join" | "replace" | "close", ..]
-    | [_, "crafts" | "combines" | "gives", ..]
+fn Line.has_comma_before_verb(self) -> Bool { @clauses[0].size < 2 }
+
+// True if any setting below this line is misplaced.
+//
+// A request with a comma before its verb is refused, but like any other line that can't be read, it
+// doesn't end the settings. That decides which line is blamed: a `validators` line below it still
+// makes room for a `liar` above it.
+fn Line.ends_settings(self) -> Bool {
+  @keyword() is some("cut" | "join" | "replace" | "close")
+    or (not @has_comma_before_verb() and @verb() is not none)
 }
 
 fn read_cast(lines: [Line]) -> Cast {
@@ -166,7 +180,7 @@ fn Cast.set(edit self, line: Line, committee_size: ValidatorCount?) {
 
 fn Cast.read_step(self, line: Line) -> Step {
   if line.verb() is some(verb) {
-    return :request(@read_request(read_wording(line.clauses) else fail Problem.misworded(verb)))
+    return :request(@read_request(line.wording(verb) else fail Problem.misworded(verb)))
   }
 
   match line.clauses {
@@ -180,17 +194,27 @@ fn Cast.read_step(self, line: Line) -> Step {
   }
 }
 
-fn read_wording(clauses: [List<Str>]) -> Wording? {
-  words = clauses[0]
-  (move, listed): (WordedMove, [Str]) = match words {
-    [_, "crafts", piece, "with", ..] if names.is_like_piece(piece) => (:craft(piece), words[4..])
-    [_, "combines", ..] => (:combine, words[2..])
-    [_, "gives", .., "to", to] if may_be_name(to) => (:give(to), words[2..words.size - 2])
-    else => return none
+// Returns none unless the line has the verb's form.
+fn Line.wording(self, verb: Verb) -> Wording? {
+  if @has_comma_before_verb() { return none }
+
+  words = @clauses[0][2..]
+  (move, listed): (WordedMove, [Str]) = match verb {
+    :crafts => {
+      [piece, "with", ..] = words else return none
+      if not names.is_like_piece(piece) { return none }
+      (:craft(piece), words[2..])
+    }
+    :combines => (:combine, words)
+    :gives => {
+      [.., "to", recipient] = words else return none
+      if not may_be_name(recipient) { return none }
+      (:give(recipient), words[..words.size - 2])
+    }
   }
 
-  var wording = Wording { player: words[0], move, inputs: try read_inputs(listed) }
-  var options = clauses[1..]
+  var wording = Wording { player: @clauses[0][0], move, inputs: try read_inputs(listed) }
+  var options = @clauses[1..]
   if options is [["shown", "to", _, ..], ..] and options[0][2..].all(word => may_be_name(word)) {
     wording.shown_to = copy options[0][2..]
     options = options[1..]
