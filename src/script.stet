@@ -75,6 +75,13 @@ pub data BadLine { number: Size, problem: Problem }
 // A line's words, in the groups that commas divide it into.
 type Line { number: Size, clauses: List<List<Str>> }
 
+// What a line above the first step says, before it's compared with the other lines there.
+type Setting =
+  | players(PlayerCount)
+  | validators(ValidatorCount)
+  | liar(ValidatorId)
+  | wrong(Problem)
+
 // A request whose form is right. Its names are only looked up after that, so that a slip elsewhere
 // in the line is never blamed on one.
 type Wording {
@@ -136,18 +143,21 @@ fn Line.ends_settings(self) -> Bool {
 }
 
 fn read_cast(lines: [Line]) -> Cast {
-  // The liar may be named above the committee's size. If that size is wrong, any liar will do,
-  // since the size's own line is refused.
-  size_line = lines.first_where(line => line.keyword() == "validators")
-  size: ValidatorCount? = if size_line is some(line) {
-    line.validator_count()
+  // The liar may be named above the committee's size, so that line is read ahead of its turn. If
+  // it's wrong, any liar will do, since the size's own line is refused.
+  size_at = lines.find_where(line => line.keyword() == "validators")
+  sizing: Setting = if size_at is some(at) {
+    lines[at].setting()
   } else {
-    Cast {}.validators
+    :validators(Cast {}.validators)
   }
 
+  size: ValidatorCount? = if sizing is :validators(count) { count } else { none }
+
   var cast = Cast {}, given = Set<Text>()
-  for line in lines {
-    cast.set(line, size) catch problem { fail BadLine { number: line.number, problem } }
+  for at, line in lines {
+    setting = if at == size_at { sizing } else { line.setting() }
+    cast.set(setting, size) catch problem { fail BadLine { number: line.number, problem } }
     if not given.add(line.clauses[0][0]) {
       fail BadLine { number: line.number, problem: :misplaced }
     }
@@ -156,25 +166,34 @@ fn read_cast(lines: [Line]) -> Cast {
   cast
 }
 
-fn Line.validator_count(self) -> ValidatorCount? {
-  [[_, count]] = @clauses else return none
-  ValidatorCount.of(try names.read_number(count))
+fn Line.setting(self) -> Setting {
+  match @clauses {
+    [["players", word]] => {
+      number = names.read_number(word) else return :wrong(:bad_player_count)
+      :players(PlayerCount.of(number) else return :wrong(:bad_player_count))
+    }
+    [["validators", word]] => {
+      number = names.read_number(word) else return :wrong(:bad_validator_count)
+      :validators(ValidatorCount.of(number) else return :wrong(:bad_validator_count))
+    }
+    [["liar", name]] =>
+      :liar(names.read_validator(name) else return :wrong(:unknown_validator(name)))
+    else => :wrong(if @verb() is some(verb) { :misworded(verb) } else { :malformed })
+  }
 }
 
-fn Cast.set(edit self, line: Line, committee_size: ValidatorCount?) {
-  match line.clauses {
-    [["players", word]] => {
-      count = names.read_number(word) else fail Problem.bad_player_count
-      @players = PlayerCount.of(count) else fail Problem.bad_player_count
+fn Cast.set(edit self, setting: Setting, committee_size: ValidatorCount?) {
+  match setting {
+    :players(count) => @players = count
+    :validators(count) => @validators = count
+    :liar(member) => {
+      if committee_size is some(size) and member >= size {
+        fail Problem.unknown_validator(names.validator(member))
+      }
+
+      @liar = member
     }
-    [["validators", _]] =>
-      @validators = line.validator_count() else fail Problem.bad_validator_count
-    [["liar", name]] => {
-      liar = names.read_validator(name) else fail Problem.unknown_validator(name)
-      if committee_size is some(size) and liar >= size { fail Problem.unknown_validator(name) }
-      @liar = liar
-    }
-    else => fail if line.verb() is some(verb) { Problem.misworded(verb) } else { Problem.malformed }
+    :wrong(problem) => fail problem
   }
 }
 
