@@ -3,6 +3,9 @@
 // Players are numbered from 0.
 pub type PlayerId = Size
 
+pub type PlayerCount = Int
+  where it >= 2 and Size.of(it) is not none, "must be at least 2, and not too large"
+
 // Each player is dealt a forge, which has serial 0. A crafted piece takes its serial from the
 // version of the forge that made it, so new pieces get unique names with no shared counter.
 pub data PieceId { forge: PlayerId, serial: Size }

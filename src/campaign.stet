@@ -1,11 +1,11 @@
 // Runs validators and players on a simulated network. The same settings always give the same run.
 import cli
 import random
-import ./actions { PlayerId }
+import ./actions { PlayerCount, PlayerId }
 import ./audit { Ending, Evidence }
 import ./checkpoints { Vote }
 import ./client { Client }
-import ./committee { Committee, ValidatorId }
+import ./committee { Committee, ValidatorCount, ValidatorId }
 import ./freezes { Endorsements, Freeze }
 import ./ledger { Ledger }
 import ./liar { Liar, Lie }
@@ -18,13 +18,6 @@ import ./validator { Validator }
 import ./wiretap { Wiretap }
 
 pub type SeasonCount = Int where it >= 1
-
-pub type PlayerCount = Int
-  where it >= 2 and Size.of(it) is not none, "must be at least 2, and not too large"
-
-// Fewer than six can't withstand a liar.
-pub type ValidatorCount = Int
-  where it >= 6 and Size.of(it) is not none, "must be at least 6, and not too large"
 
 // Simulates a board game campaign, and prints each piece's history.
 pub data Settings {

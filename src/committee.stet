@@ -3,6 +3,10 @@
 // Validators are numbered from 0.
 pub type ValidatorId = Size
 
+// Fewer than six can't withstand a liar.
+pub type ValidatorCount = Int
+  where it >= 6 and Size.of(it) is not none, "must be at least 6, and not too large"
+
 pub type Committee { pub readonly members: List<ValidatorId> }
   claim @members.size > 0
   claim every at, member in @members { member == at }

@@ -1,7 +1,6 @@
 // Reads a written situation: who takes part, and the steps to play.
-import ./actions { Action, Inputs, Move, PieceId, PlayerId, Version }
-import ./campaign { PlayerCount, ValidatorCount }
-import ./committee { ValidatorId }
+import ./actions { Action, Inputs, Move, PieceId, PlayerCount, PlayerId, Version }
+import ./committee { ValidatorCount, ValidatorId }
 import ./names
 
 pub data Cast {
