@@ -13,6 +13,7 @@ import ./messages { Envelope, Outbox, Tick }
 import ./network { LossPercent, Network }
 import ./player { Player }
 import ./replica { Replica }
+import ./roster { Roster }
 import ./signatures { Certificate, Node, issue_key }
 import ./validator { Validator }
 import ./wiretap { Wiretap }
@@ -44,7 +45,6 @@ pub fn Settings.cheater_ids(self) -> List<PlayerId> {
 pub type Campaign {
   pub readonly settings: Settings,
   pub readonly committee: Committee,
-  pub readonly liar_seat: ValidatorId?,
   pub readonly network: Network,
   pub readonly wiretap: Wiretap,
   pub readonly now: Tick = 0,
@@ -59,9 +59,10 @@ pub type Campaign {
     validator.pledges.signer() == :validator(member)
       and identical(validator.pledges.committee, @committee)
   }
+  claim identical(@roster().committee, @committee)
   // They also need each validator's record to last: none is ever replaced or rolled back.
   claim every method {
-    @liar_seat == old @liar_seat
+    identical(@wiretap.roster, old @wiretap.roster)
       and @validators.size == (old @validators).size
       and every member, validator in @validators {
         validator.pledges.continues((old @validators)[member].pledges)
@@ -101,26 +102,19 @@ fn Campaign.new(settings: Settings) -> Campaign {
   Campaign {
     settings,
     committee,
-    liar_seat,
     validators,
     liar,
     network,
-    wiretap: Wiretap.new(committee.quorum(), settings.players),
+    wiretap: Wiretap.new(Roster.new(committee, liar_seat), settings.players),
     players,
   }
 }
 
 fn Campaign.is_over(self) -> Bool {
-  @honest_members().all(member => @validators[member].replica.season() > @settings.seasons)
+  @roster().honest_members().all(member => @validators[member].replica.season() > @settings.seasons)
 }
 
-pub fn Campaign.honest_members(self) -> List<ValidatorId> {
-  claim every member: ValidatorId {
-    result.has(member) == (member < @committee.members.size and member != @liar_seat)
-  }
-
-  @committee.members.filter(member => member != @liar_seat)
-}
+pub fn Campaign.roster(self) -> read Roster { @wiretap.roster }
 
 fn Campaign.step(edit self) {
   @now += 1
@@ -135,7 +129,7 @@ fn Campaign.deliver(edit self, envelope: Envelope) {
   match to {
     :validator(member) => {
       @validators[member].receive(from, message, @now, edit outbox)
-      if member == @liar_seat and edit @liar is some(liar) {
+      if member == @roster().liar() and edit @liar is some(liar) {
         liar.overhear(envelope, @validators[member].replica.season(), edit outbox)
       }
     }
@@ -159,7 +153,9 @@ fn Campaign.wake(edit self, node: Node) {
 }
 
 fn Campaign.post(edit self, take outbox: Outbox) {
-  if outbox.sender is :validator(member) and member == @liar_seat and edit @liar is some(liar) {
+  if outbox.sender is :validator(member)
+      and member == @roster().liar()
+      and edit @liar is some(liar) {
     outbox = liar.tamper(outbox)
   }
 
@@ -171,31 +167,33 @@ fn Campaign.post(edit self, take outbox: Outbox) {
 
 // The pieces and the decisions as the first honest validator has them. The audit compares the
 // others'.
-pub fn Campaign.ledger(self) -> read Ledger { @validators[@honest_members()[0]].replica.ledger }
+pub fn Campaign.ledger(self) -> read Ledger {
+  @validators[@roster().honest_members()[0]].replica.ledger
+}
 
 pub fn Campaign.decisions(self) -> [Certificate<Vote>] {
-  @validators[@honest_members()[0]].replica.decisions[..@settings.seasons]
+  @validators[@roster().honest_members()[0]].replica.decisions[..@settings.seasons]
 }
 
 pub fn Campaign.freezes(self) -> List<Freeze> {
   Endorsements {
     sightings: @wiretap.sightings,
     holdings: @wiretap.holdings,
-    honest: @honest_members(),
-    quorum: @committee.quorum(),
+    roster: @roster(),
   }.freezes()
 }
 
 pub fn Campaign.evidence(self) -> Evidence {
   // The audit gets all that was sent, and each honest validator's own ending.
   claim identical(result.sightings, @wiretap.sightings) and result.player_count == @settings.players
-  claim result.endings.size == @honest_members().size
-  claim every at, member in @honest_members() {
+  claim result.endings.size == @roster().honest_members().size
+  claim every at, member in @roster().honest_members() {
     identical(result.endings[at], ending_of(@validators[member].replica, @settings.seasons))
   }
 
-  endings =
-    @honest_members().map(member => ending_of(@validators[member].replica, @settings.seasons))
+  endings = @roster()
+    .honest_members()
+    .map(member => ending_of(@validators[member].replica, @settings.seasons))
   Evidence { player_count: @settings.players, sightings: @wiretap.sightings, endings }
 }
 

@@ -53,7 +53,7 @@ test "every season closes and the audit passes, whatever the liar does" (
   expect violations(campaign.evidence()) == []
 
   // An honest validator endorses one action for each version in a season, and only if asked.
-  for member in campaign.honest_members() {
+  for member in campaign.roster().honest_members() {
     var used = Set<(Size, Version)>()
     for action, sighting in campaign.wiretap.sightings {
       if not sighting.endorsers.has(member) and not sighting.late_endorsers.has(member) { continue }
@@ -81,7 +81,7 @@ test "a frozen piece is freed, and is used in a later season" {
 
 // The honest validators that had endorsed nothing on these versions as the season ended.
 fn Campaign.free(self, season: Size, versions: [Version]) -> Set<ValidatorId> {
-  var free = Set.of(@honest_members())
+  var free = Set.of(@roster().honest_members())
   for action, sighting in @wiretap.sightings {
     if action.season == season and action.inputs.any(input => versions.has(input)) {
       free = free.difference(sighting.endorsers)
@@ -125,7 +125,7 @@ test "the audit notices any one honest validator that ended differently" {
   campaign.validators[odd_one] = play(Settings { ..settings, seed: 2 }).validators[odd_one]
 
   found = violations(campaign.evidence())
-  if odd_one == campaign.liar_seat {
+  if odd_one == campaign.roster().liar() {
     expect found == []
   } else {
     expect found.has(:disagreement) and found.has(:wrong_pieces)
@@ -149,7 +149,7 @@ fn Campaign.next_arrivals(self) -> List<Envelope> {
 test "the liar's lies reach the other nodes in every season" {
   lie = each(Lie.all)
   var campaign = Campaign.new(Settings { seasons: 4, cheaters: 4, liar: lie })
-  liar: Node = :validator(campaign.liar_seat else panic("there's a liar"))
+  liar: Node = :validator(campaign.roster().liar() else panic("there's a liar"))
   var stories = Map<Size, Set<List<Action>>>(), endorsed = Set<Action>(), heard_count = 0
   while not campaign.is_over() {
     for envelope in campaign.next_arrivals().filter(envelope => envelope.from == liar) {
@@ -257,7 +257,7 @@ fn Replayer.listen(edit self, message: Message) {
 
 fn Replayer.attack(edit self, edit campaign: Campaign) {
   from = @key.owner
-  for member in campaign.honest_members() {
+  for member in campaign.roster().honest_members() {
     to: Node = :validator(member)
     if @rng.choice(@heard) is some(message) { campaign.deliver(Envelope { from, to, message }) }
 
@@ -285,7 +285,7 @@ test "a liar that replays earlier seasons wins no vote, and harms nobody" {
 
   // That's long enough for every validator to lead a first round after some other has.
   var campaign = Campaign.new(Settings { seed, seasons: 8, players: 3, cheaters: 1, liar: :silent })
-  seat = campaign.liar_seat else panic("there's a liar")
+  seat = campaign.roster().liar() else panic("there's a liar")
   var replayer = Replayer { key: issue_key(:validator(seat)), rng: random.new(seed) }
   while not campaign.is_over() {
     for envelope in campaign.next_arrivals() { replayer.listen(envelope.message) }
@@ -366,7 +366,7 @@ test "with two liars of eleven and a split network, every season closes once it 
 
   var campaign =
     Campaign.new(Settings { seed, seasons: 2, players: 3, validators: 11, liar: first_lie })
-  seat = ((campaign.liar_seat else panic("there's a liar")) + 1) % 11
+  seat = ((campaign.roster().liar() else panic("there's a liar")) + 1) % 11
   liar = Liar.new(issue_key(:validator(seat)), second_lie, campaign.committee, random.new(seed))
   var saboteur = Saboteur { rng: random.new(seed), seat, liar }
   while not campaign.is_over() {

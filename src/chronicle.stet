@@ -42,7 +42,7 @@ fn setup(campaign: Campaign) -> List<Text> {
   settings = campaign.settings
   validators = "{settings.validators} validators with a quorum of {campaign.committee.quorum()}"
   cheaters = settings.cheater_ids().map(player => names.player(player))
-  liar = campaign.liar_seat.map(seat => "{names.validator(seat)} {settings.liar.description}")
+  liar = campaign.roster().liar().map(seat => "{names.validator(seat)} {settings.liar.description}")
   lost = campaign.network.lost_count.with_commas()
   sent = campaign.network.sent_count.with_commas()
   [

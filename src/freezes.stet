@@ -4,6 +4,7 @@ import ./actions { Action, Version }
 import ./committee { ValidatorId }
 import ./holdings { Holdings }
 import ./ledger { is_legal }
+import ./roster { Roster }
 import ./wiretap { Sighting }
 
 // Conflicting requests in one season, and the versions that they froze.
@@ -12,8 +13,7 @@ pub data Freeze { season: Size, requests: List<Action>, versions: List<Version> 
 pub data Endorsements {
   sightings: read Map<Action, Sighting>,
   holdings: read Holdings,
-  honest: List<ValidatorId>,
-  quorum: Size,
+  roster: read Roster,
 }
 
 // The actions on each version in each season. An action may be large, so it's known here by its
@@ -50,7 +50,7 @@ pub fn Endorsements.freezes(self) -> List<Freeze> {
 pub fn Endorsements.update(self, edit contenders: Contenders, action: Action) {
   at = @sightings.position(action) else return
   sighting = @sightings.value_at(at)
-  if @honest.any(member => sighting.binds(member)) {
+  if @roster.honest_in(action.season).any(member => sighting.binds(member)) {
     for input in action.inputs {
       contenders.backed.get_or_insert((action.season, input), []).push_unique(at)
     }
@@ -73,7 +73,7 @@ pub fn Endorsements.is_frozen(
   edit contenders: Contenders,
 ) -> Bool {
   positions = contenders.backed.get((season, version)) else return false
-  has_room_for_new_action = @count_free(positions) >= @quorum
+  has_room_for_new_action = @count_free(season, positions) >= @roster.committee.quorum()
   not has_room_for_new_action
     and not positions.any(at => @can_be_final(at, contenders))
     and not @has_long_shot(season, version, edit contenders)
@@ -113,13 +113,14 @@ fn Endorsements.can_be_final(self, at: Int, contenders: Contenders) -> Bool {
   // A replaced liar's seat may be both an endorser and free, and only counts once.
   endorsers = @sightings.value_at(at).endorsers
   positions = @overlapping(at, contenders)
-  more = @honest.count(member => not endorsers.has(member) and not @endorsed_any(member, positions))
-  endorsers.size + more >= @quorum
+  honest = @roster.honest_in(@sightings.key_at(at).season)
+  more = honest.count(member => not endorsers.has(member) and not @endorsed_any(member, positions))
+  endorsers.size + more >= @roster.committee.quorum()
 }
 
 // How many honest validators have endorsed none of these actions.
-fn Endorsements.count_free(self, positions: [Int]) -> Size {
-  @honest.count(member => not @endorsed_any(member, positions))
+fn Endorsements.count_free(self, season: Size, positions: [Int]) -> Size {
+  @roster.honest_in(season).count(member => not @endorsed_any(member, positions))
 }
 
 fn Endorsements.endorsed_any(self, member: ValidatorId, positions: [Int]) -> Bool {

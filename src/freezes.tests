@@ -1,6 +1,7 @@
-import ./samples { ann, bo, combine, cy, give, piece }
+import ./samples { ann, bo, combine, cy, give, piece, six }
 
 const dealt = Holdings.new(3)
+const with_liar = Roster.new(six, liar_seat: 5)
 
 // Validator 5 is the liar.
 fn freezes_after(endorsed: [(Action, List<ValidatorId>)], forged: [Action] = []) -> List<Freeze> {
@@ -8,7 +9,7 @@ fn freezes_after(endorsed: [(Action, List<ValidatorId>)], forged: [Action] = [])
     (copy action, Sighting { is_requested: not forged.has(action), endorsers: Set.of(members) })
   })
 
-  Endorsements { sightings, holdings: dealt, honest: [0, 1, 2, 3, 4], quorum: 5 }.freezes()
+  Endorsements { sightings, holdings: dealt, roster: with_liar }.freezes()
 }
 
 fn piece_to_bo() -> Action { give(ann, [piece(ann, 1)], bo) }
@@ -61,8 +62,7 @@ test "a piece isn't frozen while a quorum could still endorse a new action on it
   expect Endorsements {
     sightings,
     holdings: dealt,
-    honest: [0, 1, 2, 3, 4, 5],
-    quorum: 5,
+    roster: Roster.new(six, liar_seat: none),
   }.freezes() == []
 }
 
@@ -76,7 +76,7 @@ test "a version can be asked about after each endorsement, and the liar can thaw
     (piece_to_bo(), 5),
   ] {
     sightings.get_or_insert(action, Sighting {}).endorsers.add(member)
-    endorsements = Endorsements { sightings, holdings: dealt, honest: [0, 1, 2, 3, 4], quorum: 5 }
+    endorsements = Endorsements { sightings, holdings: dealt, roster: with_liar }
     endorsements.update(edit contenders, action)
     answers.push(endorsements.is_frozen(1, piece(ann, 1), edit contenders))
     expect not endorsements.is_frozen(2, piece(ann, 1), edit contenders)

@@ -69,7 +69,7 @@ test "a request that's called final is kept, and no version is in two that are k
 // Gives the request every chance but the liar's help: everyone joins, every certificate is sent,
 // and every honest validator is asked.
 fn can_be_made_final(take stage: Stage, earlier: [Request], request: Request) -> Bool {
-  for member in 0..stage.cast.validators { stage.join(member) }
+  for member in 0..stage.seats.size { stage.join(member) }
   for other in earlier {
     _ = stage.request(0, Request { ..other, shown_to: Set(), is_hidden: false })
   }

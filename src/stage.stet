@@ -9,6 +9,7 @@ import ./freezes { Contenders, Endorsements, Freeze }
 import ./ledger { Ledger, Refusal }
 import ./liar { ScriptedLiar }
 import ./messages { Envelope, Message }
+import ./roster { Roster }
 import ./script { Cast, Request }
 import ./seat { Seat }
 import ./signatures { Node, Roll, issue_key }
@@ -36,14 +37,13 @@ pub data Closing { season: Size, verdicts: List<Verdict> }
 type Attempt { line: Size, endorsements: Roll<Action> = Roll.new() }
 
 pub type Stage {
-  pub readonly cast: Cast,
+  pub readonly player_count: Size,
   pub readonly committee: Committee,
   pub readonly seats: List<Seat>,
   pub readonly wiretap: Wiretap,           // It gets line numbers for ticks.
   announcements: List<Message> = [],       // the certificates and checkpoints that have been sent
   attempts: Map<Action, Attempt> = Map(),  // this season's, in order
   contenders: Contenders = Contenders {},
-  liar_replaced_in: Size? = none,  // the season
 }
   // The safety proofs need one validator in each seat with the same committee, and few enough
   // liars.
@@ -51,8 +51,13 @@ pub type Stage {
   claim every member, seat in @seats {
     seat.validator.pledges.signer() == :validator(member)
       and identical(seat.validator.pledges.committee, @committee)
-      and (seat.liar is not none) == (member == @liar())
-      and (member == @cast.liar or seat.liars_legacy.is_empty())
+  }
+  // The roster and the seats stay in step: just the seat that it calls the liar lies, and only the
+  // seat where the liar began can have a liar's endorsements left in it.
+  claim identical(@roster().committee, @committee)
+  claim every member, seat in @seats {
+    (seat.liar is not none) == (member == @roster().liar())
+      and (member == @roster().liar_seat or seat.liars_legacy.is_empty())
   }
   // They also need each honest validator's record to last. Only the liar's is ever given up.
   claim every method {
@@ -96,7 +101,7 @@ pub proof fn rivals_are_never_both_final(stage: Stage, a: Action, b: Action) {
     stage.committee,
     member => stage.has_signed(member, a),
     member => stage.has_signed(member, b),
-    member => member == stage.cast.liar,
+    member => member == stage.roster().liar_seat,
   )
 }
 
@@ -108,7 +113,8 @@ pub fn Stage.new(cast: Cast) -> Stage {
     Seat.new(Validator.new(key, committee, cast.players), liar)
   })
 
-  Stage { cast, committee, seats, wiretap: Wiretap.new(committee.quorum(), cast.players) }
+  wiretap = Wiretap.new(Roster.new(committee, cast.liar), cast.players)
+  Stage { player_count: cast.players, committee, seats, wiretap }
 }
 
 // Only a cut validator can be in an earlier season.
@@ -116,9 +122,7 @@ pub fn Stage.season(self) -> Size {
   @seats.map(seat => seat.validator.pledges.season).max() else panic("a committee has members")
 }
 
-fn Stage.liar(self) -> ValidatorId? {
-  if @liar_replaced_in is none { @cast.liar } else { none }
-}
+fn Stage.roster(self) -> read Roster { @wiretap.roster }
 
 pub fn Stage.cut(edit self, member: ValidatorId) {
   claim @seats[member].is_cut() and leaves_cut_alone(old @seats, @seats)
@@ -147,11 +151,9 @@ pub fn Stage.replace(edit self, member: ValidatorId) {
   }
 
   if @seats[member].liar is some(liar) {
-    fresh = Validator.new(issue_key(:validator(member)), @committee, @cast.players)
-    season = @season()
+    fresh = Validator.new(issue_key(:validator(member)), @committee, @player_count)
     @seats[member] = Seat.after_liar(fresh, liar)
-    @liar_replaced_in = season
-    @wiretap.oust(member)
+    @wiretap.replace_liar()
   }
 
   @seats[member].join(@announcements)
@@ -234,8 +236,7 @@ fn Stage.frozen_inputs(edit self, action: Action) -> List<Version> {
   endorsements = Endorsements {
     sightings: @wiretap.sightings,
     holdings: @wiretap.holdings,
-    honest: @honest_members(),
-    quorum: @committee.quorum(),
+    roster: @wiretap.roster,
   }
 
   endorsements.update(edit @contenders, action)
@@ -303,41 +304,31 @@ fn Stage.deliver(edit self, take in_flight: List<Envelope>) {
   }
 }
 
-fn Stage.honest_members(self) -> List<ValidatorId> {
-  @committee.members.filter(member => member != @liar())
-}
-
 // The rest are for when the script has ended, and everyone has joined.
 
 // The pieces as the first honest validator has them. The audit compares the others'.
-pub fn Stage.ledger(self) -> read Ledger { @seats[@honest_members()[0]].validator.replica.ledger }
-
-// Each season's, by who was honest as it ended.
-pub fn Stage.freezes(self) -> List<Freeze> {
-  with_liar = @freezes_among(@committee.members.filter(member => member != @cast.liar))
-  since = @liar_replaced_in else return with_liar
-  with_liar.filter(freeze => freeze.season < since)
-    + @freezes_among(@committee.members).filter(freeze => freeze.season >= since)
+pub fn Stage.ledger(self) -> read Ledger {
+  @seats[@roster().honest_members()[0]].validator.replica.ledger
 }
 
-fn Stage.freezes_among(self, take honest: List<ValidatorId>) -> List<Freeze> {
+pub fn Stage.freezes(self) -> List<Freeze> {
   Endorsements {
     sightings: @wiretap.sightings,
     holdings: @wiretap.holdings,
-    honest,
-    quorum: @committee.quorum(),
+    roster: @roster(),
   }.freezes()
 }
 
 pub fn Stage.evidence(self) -> Evidence {
   // The audit gets every endorsement that was sent, and each honest validator's own ending.
-  claim identical(result.sightings, @wiretap.sightings) and result.player_count == @cast.players
-  claim result.endings.size == @honest_members().size
-  claim every at, member in @honest_members() {
+  claim identical(result.sightings, @wiretap.sightings) and result.player_count == @player_count
+  claim result.endings.size == @roster().honest_members().size
+  claim every at, member in @roster().honest_members() {
     identical(result.endings[at], ending_of(@seats[member].validator.replica, @season() - 1))
   }
 
-  endings =
-    @honest_members().map(member => ending_of(@seats[member].validator.replica, @season() - 1))
-  Evidence { player_count: @cast.players, sightings: @wiretap.sightings, endings }
+  endings = @roster()
+    .honest_members()
+    .map(member => ending_of(@seats[member].validator.replica, @season() - 1))
+  Evidence { player_count: @player_count, sightings: @wiretap.sightings, endings }
 }

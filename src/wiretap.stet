@@ -5,6 +5,7 @@ import ./checkpoints { Vote }
 import ./committee { ValidatorId }
 import ./holdings { Holdings }
 import ./messages { Message, Tick }
+import ./roster { Roster }
 
 pub data Sighting {
   is_requested: Bool = false,  // by the player whom the action names
@@ -28,14 +29,14 @@ pub fn Sighting.binds(self, member: ValidatorId) -> Bool {
 pub fn Sighting.has_quorum(self) -> Bool { @final_at is not none or @has_late_quorum }
 
 pub type Wiretap {
-  quorum: Size,
+  pub readonly roster: Roster,
   last_ended_season: Size = 0,  // A season has ended once anyone has sent its decision.
   pub readonly sightings: Map<Action, Sighting> = Map(),
   pub readonly holdings: Holdings,
 }
 
-pub fn Wiretap.new(quorum: Size, player_count: Size) -> Wiretap {
-  Wiretap { quorum, holdings: Holdings.new(player_count) }
+pub fn Wiretap.new(take roster: Roster, player_count: Size) -> Wiretap {
+  Wiretap { roster, holdings: Holdings.new(player_count) }
 }
 
 pub fn Wiretap.observe(edit self, message: Message, now: Tick) {
@@ -53,11 +54,14 @@ pub fn Wiretap.observe(edit self, message: Message, now: Tick) {
   }
 }
 
-// Notes that all of this seat's endorsements so far were by a liar that has now been replaced.
-pub fn Wiretap.oust(edit self, member: ValidatorId) {
+// Notes that an honest validator has the liar's seat from now on.
+pub fn Wiretap.replace_liar(edit self) {
+  member = @roster.liar() else panic("there's a liar to replace")
   for _, edit sighting in @sightings {
     if sighting.endorsers.has(member) { sighting.ousted = member }
   }
+
+  @roster.replace_liar(season: @last_ended_season + 1)
 }
 
 fn Wiretap.observe_endorsement(edit self, action: Action, member: ValidatorId, now: Tick) {
@@ -65,15 +69,16 @@ fn Wiretap.observe_endorsement(edit self, action: Action, member: ValidatorId, n
   if sighting.ousted == member { sighting.ousted = none }
   if sighting.endorsers.has(member) { return }
 
+  quorum = @roster.committee.quorum()
   if action.season > @last_ended_season {
     sighting.endorsers.add(member)
-    if sighting.endorsers.size == @quorum {
+    if sighting.endorsers.size == quorum {
       sighting.final_at = now
       @holdings.add(action, since: action.season)
     }
   } else {
     sighting.late_endorsers.add(member)
-    if sighting.endorsers.size + sighting.late_endorsers.size == @quorum {
+    if sighting.endorsers.size + sighting.late_endorsers.size == quorum {
       sighting.has_late_quorum = true
     }
   }

@@ -1,15 +1,15 @@
-import ./samples { ann, bo, certified, craft, everyone, keeping }
+import ./samples { ann, bo, certified, craft, everyone, keeping, six }
 import ./signatures { Node, issue_key }
 
 test "an action is only requested if its own player signed it" {
-  var wiretap = Wiretap.new(5, player_count: 3)
+  var wiretap = Wiretap.new(Roster.new(six, liar_seat: none), player_count: 3)
   signer: Node = each(:player(ann), :player(bo), :validator(ann))
   wiretap.observe(:request(issue_key(signer).sign(craft(ann))), 1)
   expect (wiretap.sightings.get(craft(ann))?.is_requested == true) == (signer == :player(ann))
 }
 
 test "an action is final from when its fifth validator first endorses it" {
-  var wiretap = Wiretap.new(5, player_count: 3)
+  var wiretap = Wiretap.new(Roster.new(six, liar_seat: none), player_count: 3)
   signers: List<Node> = [
     :validator(0),
     :validator(1),
@@ -33,7 +33,7 @@ test "an action is final from when its fifth validator first endorses it" {
 }
 
 test "an endorsement is late once its own season's decision has been sent" {
-  var wiretap = Wiretap.new(5, player_count: 3)
+  var wiretap = Wiretap.new(Roster.new(six, liar_seat: none), player_count: 3)
   (ended, open) = (craft(ann, season: 2), craft(bo, season: 3))
   timely_count = each(0..=6)
   for member in 0..6 {
