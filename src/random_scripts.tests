@@ -66,6 +66,28 @@ test "a request that's called final is kept, and no version is in two that are k
   expect final.is_empty()
 }
 
+// The outcomes come from the seats' own records, and the freezes from the wiretap.
+test "the wiretap and the seats agree on who endorsed each request, and on whom that binds" (
+  seed: Int,
+  size: CommitteeSize,
+) {
+  model = random_script(seed, size, has_liar: true, step_count: 60, replaces: true)
+  script = parse(model.script.join("\n"))
+  var stage = Stage.new(script.cast)
+  for (line, step) in script.steps {
+    _ = play_step(edit stage, line, step)
+    season = stage.season()
+    for action, sighting in stage.wiretap.sightings {
+      if action.season < season { continue }
+      for member, seat in stage.seats {
+        is_pledged = seat.liar is none and seat.validator.pledges.endorsed.has(action)
+        expect sighting.endorsers.has(member) == seat.has_endorsed(action)
+        expect sighting.binds(member) == is_pledged
+      }
+    }
+  }
+}
+
 // Gives the request every chance but the liar's help: everyone joins, every certificate is sent,
 // and every honest validator is asked.
 fn can_be_made_final(take stage: Stage, earlier: [Request], request: Request) -> Bool {

@@ -2,6 +2,7 @@
 import ./actions { Action, Inputs, Move, PieceId, PlayerId, Version }
 import ./checkpoints { Checkpoint, Vote }
 import ./committee { Committee, ValidatorId }
+import ./messages { Message }
 import ./signatures { Certificate, Roll, issue_key }
 
 pub const ann: PlayerId = 0
@@ -44,6 +45,10 @@ pub fn MoveKind.move(self, recipient: PlayerId) -> Move {
     :combine => :combine
     :give => :give(recipient)
   }
+}
+
+pub fn endorsement(member: ValidatorId, take action: Action) -> Message {
+  :endorsement(issue_key(:validator(member)).sign(action))
 }
 
 // The statement, signed by all of a committee of this size.

@@ -9,7 +9,9 @@ import ./validator { Validator, is_on_record }
 pub type Seat {
   pub readonly validator: Validator,
   pub readonly liar: ScriptedLiar?,
-  // What a liar endorsed here before it was replaced. These count, but don't bind the validator.
+  // The signatures that a replaced liar left behind, so that the seat still answers for all that
+  // was signed in its name. To learn who was honest, ask the roster, and for whom an endorsement
+  // binds, ask `Sighting.binds`.
   pub readonly liars_legacy: Set<Action> = Set(),
   cut_after: Size? = none,  // while it's cut, how many of the announcements it has heard
 }

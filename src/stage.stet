@@ -150,6 +150,7 @@ pub fn Stage.replace(edit self, member: ValidatorId) {
     if (old @seats)[member].has_signed(action) { @seats[member].has_signed(action) }
   }
 
+  // This is the only place where the liar is replaced, in its seat and on the roster together.
   if @seats[member].liar is some(liar) {
     fresh = Validator.new(issue_key(:validator(member)), @committee, @player_count)
     @seats[member] = Seat.after_liar(fresh, liar)

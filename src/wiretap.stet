@@ -16,13 +16,14 @@ pub data Sighting {
   // The liar, or a validator that has fallen behind, may still endorse it after that.
   late_endorsers: Set<ValidatorId> = Set(),
   has_late_quorum: Bool = false,
-  // An endorser whose signature is only a liar's, which has since been replaced.
-  ousted: ValidatorId? = none,
+  // The liar's seat, if the liar endorsed it and no honest validator in that seat has since.
+  unbound: ValidatorId? = none,
 }
 
-// True if the validator that's now in this seat has to stand by the action.
+// True if an honest validator in this seat endorsed the action, and so will endorse no rival. The
+// liar's endorsement counts toward a quorum, but binds neither the liar nor its replacement.
 pub fn Sighting.binds(self, member: ValidatorId) -> Bool {
-  @endorsers.has(member) and member != @ousted
+  @endorsers.has(member) and member != @unbound
 }
 
 // True if a quorum has endorsed the action, however late.
@@ -55,18 +56,16 @@ pub fn Wiretap.observe(edit self, message: Message, now: Tick) {
 }
 
 // Notes that an honest validator has the liar's seat from now on.
-pub fn Wiretap.replace_liar(edit self) {
-  member = @roster.liar() else panic("there's a liar to replace")
-  for _, edit sighting in @sightings {
-    if sighting.endorsers.has(member) { sighting.ousted = member }
-  }
-
-  @roster.replace_liar(season: @last_ended_season + 1)
-}
+pub fn Wiretap.replace_liar(edit self) { @roster.replace_liar(season: @last_ended_season + 1) }
 
 fn Wiretap.observe_endorsement(edit self, action: Action, member: ValidatorId, now: Tick) {
   edit sighting = @sightings.get_or_insert(action, Sighting {})
-  if sighting.ousted == member { sighting.ousted = none }
+  if member == @roster.liar() {
+    sighting.unbound = member
+  } else if member == sighting.unbound {
+    sighting.unbound = none
+  }
+
   if sighting.endorsers.has(member) { return }
 
   quorum = @roster.committee.quorum()

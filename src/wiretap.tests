@@ -1,5 +1,9 @@
-import ./samples { ann, bo, certified, craft, everyone, keeping, six }
+import ./samples { ann, bo, certified, craft, endorsement, everyone, keeping, six }
 import ./signatures { Node, issue_key }
+
+fn Wiretap.bound_by(self, action: Action) -> List<ValidatorId> {
+  everyone.filter(member => @sightings[action].binds(member))
+}
 
 test "an action is only requested if its own player signed it" {
   var wiretap = Wiretap.new(Roster.new(six, liar_seat: none), player_count: 3)
@@ -45,9 +49,7 @@ test "an endorsement is late once its own season's decision has been sent" {
 
     // A repeat isn't a new endorsement, late or not.
     for signer in [member, 0] {
-      for action in [ended, open] {
-        wiretap.observe(:endorsement(issue_key(:validator(signer)).sign(action)), member)
-      }
+      for action in [ended, open] { wiretap.observe(endorsement(signer, action), member) }
     }
 
     expect wiretap.sightings[ended].has_quorum() == (member >= 4)
@@ -58,4 +60,17 @@ test "an endorsement is late once its own season's decision has been sent" {
   expect sighting.late_endorsers.keys() == everyone[timely_count..]
   expect sighting.final_at == if timely_count >= 5 { 4 } else { none }
   expect wiretap.sightings[open].final_at == 4
+}
+
+test "an endorsement binds an honest seat, and the liar's only once its replacement gives it too" {
+  var wiretap = Wiretap.new(Roster.new(six, liar_seat: 5), player_count: 3)
+  for member in [0, 5, 5] { wiretap.observe(endorsement(member, craft(ann)), 1) }
+  expect wiretap.bound_by(craft(ann)) == [0]
+
+  wiretap.replace_liar()
+  expect wiretap.bound_by(craft(ann)) == [0]
+
+  wiretap.observe(endorsement(5, craft(ann)), 2)
+  expect wiretap.bound_by(craft(ann)) == [0, 5]
+  expect wiretap.sightings[craft(ann)].endorsers.keys() == [0, 5]
 }
