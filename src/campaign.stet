@@ -6,7 +6,7 @@ import ./audit { Ending, Evidence }
 import ./checkpoints { Vote }
 import ./client { Client }
 import ./committee { Committee, ValidatorCount, ValidatorId }
-import ./freezes { Endorsements, Freeze }
+import ./freezes { Freeze, find_freezes }
 import ./ledger { Ledger }
 import ./liar { Liar, Lie }
 import ./messages { Envelope, Outbox, Tick }
@@ -175,13 +175,7 @@ pub fn Campaign.decisions(self) -> [Certificate<Vote>] {
   @validators[@roster().honest_members()[0]].replica.decisions[..@settings.seasons]
 }
 
-pub fn Campaign.freezes(self) -> List<Freeze> {
-  Endorsements {
-    sightings: @wiretap.sightings,
-    holdings: @wiretap.holdings,
-    roster: @roster(),
-  }.freezes()
-}
+pub fn Campaign.freezes(self) -> List<Freeze> { find_freezes(@wiretap) }
 
 pub fn Campaign.evidence(self) -> Evidence {
   // The audit gets all that was sent, and each honest validator's own ending.

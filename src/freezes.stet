@@ -1,128 +1,124 @@
 // Finds the pieces that conflicting requests froze, from the endorsements that were sent before
 // each season ended.
+//
+// A version is frozen if no action on it could reach a quorum for the rest of the season, even if
+// every honest validator that was still free endorsed it. The liar isn't counted on for any more
+// help than it gave.
 import ./actions { Action, Version }
 import ./committee { ValidatorId }
-import ./holdings { Holdings }
 import ./ledger { is_legal }
-import ./roster { Roster }
-import ./wiretap { Sighting }
+import ./wiretap { SightingId, Wiretap }
 
 // Conflicting requests in one season, and the versions that they froze.
 pub data Freeze { season: Size, requests: List<Action>, versions: List<Version> }
 
-pub data Endorsements {
-  sightings: read Map<Action, Sighting>,
-  holdings: read Holdings,
-  roster: read Roster,
-}
-
-// The actions on each version in each season. An action may be large, so it's known here by its
-// position among the sightings.
-pub data Contenders {
-  backed: Map<(Size, Version), List<Int>> = Map(),  // An honest validator endorsed these.
+// The actions on each version in one season.
+pub type Contenders {
+  season: Size,
+  backed: Map<Version, List<SightingId>> = Map(),  // An honest validator endorsed these.
   // Only the liar did. These bind nobody, so they freeze nothing, but they may yet reach a quorum.
-  long_shots: Map<(Size, Version), List<Int>> = Map(),
+  long_shots: Map<Version, List<SightingId>> = Map(),
 }
 
-pub fn Endorsements.freezes(self) -> List<Freeze> {
-  var contenders = Contenders {}
-  for action, _ in @sightings { @update(edit contenders, action) }
+// Returns every season's freezes, in order.
+pub fn find_freezes(wiretap: Wiretap) -> List<Freeze> {
+  by_season = wiretap.ids_by_season()
+  by_season.keys().sorted().flat_map(season => freezes_in(season, by_season[season], wiretap))
+}
 
-  var frozen = Map<List<Int>, List<Version>>()
-  for (season, version) in contenders.backed.keys() {
-    if not @is_frozen(season, version, edit contenders) { continue }
+fn freezes_in(season: Size, ids: [SightingId], wiretap: Wiretap) -> List<Freeze> {
+  var contenders = Contenders.new(season)
+  for id in ids { contenders.enter(id, wiretap) }
 
-    // Versions that are stuck on the same requests make one freeze.
-    positions = contenders.backed[(season, version)]
-    involved = Set.of(positions.flat_map(at => @overlapping(at, contenders))).keys()
-    frozen.get_or_insert(involved.sorted(), []).push(version)
+  // Versions that are stuck on the same requests make one freeze.
+  var by_requests = Map<List<SightingId>, List<Version>>()
+  for version in contenders.sift_for_frozen(contenders.backed.keys(), wiretap) {
+    involved = contenders.backed[version].flat_map(id => contenders.overlapping(id, wiretap))
+    by_requests.get_or_insert(Set.of(involved).keys().sorted(), []).push(version)
   }
 
-  freezes = frozen.map((positions, versions) => {
-    requests = positions.map(at => copy @sightings.key_at(at))
-    Freeze { season: requests[0].season, requests, versions }
+  by_requests.map((involved, versions) => {
+    Freeze { season, requests: involved.map(id => copy wiretap.action(id)), versions }
   })
-
-  freezes.sorted_by(freeze => freeze.season)
 }
 
-// Makes the action a contender, if it has been endorsed by now and isn't forged or illegal.
-pub fn Endorsements.update(self, edit contenders: Contenders, action: Action) {
-  at = @sightings.position(action) else return
-  sighting = @sightings.value_at(at)
-  if @roster.honest_in(action.season).any(member => sighting.binds(member)) {
-    for input in action.inputs {
-      contenders.backed.get_or_insert((action.season, input), []).push_unique(at)
-    }
+pub fn Contenders.new(season: Size) -> Contenders { Contenders { season } }
+
+// Makes the action a contender, if it has been endorsed by now and isn't forged or illegal. Call it
+// again whenever the action gets more endorsements.
+pub fn Contenders.enter(edit self, id: SightingId, wiretap: Wiretap) {
+  action = wiretap.action(id)
+  sighting = wiretap.sighting(id)
+  if sighting.endorsers.any(member => sighting.binds(member)) {
+    for input in action.inputs { @backed.get_or_insert(input, []).push_unique(id) }
   } else if sighting.endorsers.size > 0
       and sighting.is_requested
-      and is_legal(action, @holdings.player_count) {
-    for input in action.inputs {
-      contenders.long_shots.get_or_insert((action.season, input), []).push(at)
-    }
+      and is_legal(action, wiretap.holdings.player_count) {
+    for input in action.inputs { @long_shots.get_or_insert(input, []).push(id) }
   }
 }
 
-// A version is frozen if no action on it could reach a quorum for the rest of the season, even if
-// every honest validator that was still free endorsed it. The liar isn't counted on for any more
-// help than it gave.
-pub fn Endorsements.is_frozen(
-  self,
-  season: Size,
-  version: Version,
-  edit contenders: Contenders,
-) -> Bool {
-  positions = contenders.backed.get((season, version)) else return false
-  has_room_for_new_action = @count_free(season, positions) >= @roster.committee.quorum()
-  not has_room_for_new_action
-    and not positions.any(at => @can_be_final(at, contenders))
-    and not @has_long_shot(season, version, edit contenders)
+// Returns those of the versions that are frozen, and drops the lost long shots that it meets on the
+// way. Dropping them changes no later answer, and only saves time.
+pub fn Contenders.sift_for_frozen(
+  edit self,
+  take versions: List<Version>,
+  wiretap: Wiretap,
+) -> List<Version> {
+  versions.retain(version => @is_blocked(version, wiretap))
+  for version in versions { @drop_lost_long_shots(version, wiretap) }
+  versions.retain(version => not @has_long_shot(version))
+  versions
 }
 
-// True if one could still reach a quorum. The liar may endorse thousands, and one that's hopeless
-// stays so for the season, so it's dropped and not looked at again.
-fn Endorsements.has_long_shot(
-  self,
-  season: Size,
-  version: Version,
-  edit contenders: Contenders,
-) -> Bool {
-  while contenders.long_shots.get((season, version))?.last() is some(at) {
-    if @can_be_final(at, contenders) and not @holdings.rules_out(@sightings.key_at(at)) {
-      return true
+// True if neither a new action on the version nor a backed one could reach a quorum.
+fn Contenders.is_blocked(self, version: Version, wiretap: Wiretap) -> Bool {
+  backed = @backed.get(version) else return false
+  committee = wiretap.roster.committee
+  committee.members.count(member => @is_free(member, backed, wiretap)) < committee.quorum()
+    and not backed.any(id => @can_reach_quorum(id, wiretap))
+}
+
+fn Contenders.has_long_shot(self, version: Version) -> Bool {
+  @long_shots.get(version) is some(ids) and not ids.is_empty()
+}
+
+// Drops them from the end, until the last is one that could still be final. The liar may endorse
+// thousands, and one that's lost stays so for the season, so it needn't be looked at again.
+fn Contenders.drop_lost_long_shots(edit self, version: Version, wiretap: Wiretap) {
+  while @long_shots.get(version)?.last() is some(id) {
+    if @can_reach_quorum(id, wiretap) and not wiretap.holdings.rules_out(wiretap.action(id)) {
+      return
     }
 
-    _ = contenders.long_shots[(season, version)].pop()
+    _ = @long_shots[version].pop()
   }
+}
 
-  false
+fn Contenders.can_reach_quorum(self, id: SightingId, wiretap: Wiretap) -> Bool {
+  endorsers = wiretap.sighting(id).endorsers
+  rivals = @overlapping(id, wiretap)
+  committee = wiretap.roster.committee
+
+  // A replaced liar's seat may be both an endorser and free, and only counts once.
+  more = committee.members.count(
+    member => not endorsers.has(member) and @is_free(member, rivals, wiretap)
+  )
+  endorsers.size + more >= committee.quorum()
 }
 
 // Returns the backed contenders for any of the action's inputs.
-fn Endorsements.overlapping(self, at: Int, contenders: Contenders) -> List<Int> {
-  action = @sightings.key_at(at)
-  var positions = Set<Int>()
-  for input in action.inputs {
-    if contenders.backed.get((action.season, input)) is some(backed) { positions.extend(backed) }
+fn Contenders.overlapping(self, id: SightingId, wiretap: Wiretap) -> List<SightingId> {
+  var ids = Set<SightingId>()
+  for input in wiretap.action(id).inputs {
+    if @backed.get(input) is some(backed) { ids.extend(backed) }
   }
 
-  positions.keys()
+  ids.keys()
 }
 
-fn Endorsements.can_be_final(self, at: Int, contenders: Contenders) -> Bool {
-  // A replaced liar's seat may be both an endorser and free, and only counts once.
-  endorsers = @sightings.value_at(at).endorsers
-  positions = @overlapping(at, contenders)
-  honest = @roster.honest_in(@sightings.key_at(at).season)
-  more = honest.count(member => not endorsers.has(member) and not @endorsed_any(member, positions))
-  endorsers.size + more >= @roster.committee.quorum()
-}
-
-// How many honest validators have endorsed none of these actions.
-fn Endorsements.count_free(self, season: Size, positions: [Int]) -> Size {
-  @roster.honest_in(season).count(member => not @endorsed_any(member, positions))
-}
-
-fn Endorsements.endorsed_any(self, member: ValidatorId, positions: [Int]) -> Bool {
-  positions.any(at => @sightings.value_at(at).binds(member))
+// True if the seat is honest, and none of these actions binds it.
+fn Contenders.is_free(self, member: ValidatorId, ids: [SightingId], wiretap: Wiretap) -> Bool {
+  wiretap.roster.is_honest_in(@season, member)
+    and not ids.any(id => wiretap.sighting(id).binds(member))
 }

@@ -1,15 +1,27 @@
-import ./samples { ann, bo, combine, cy, give, piece, six }
+import ./client { signed_request }
+import ./messages { Message }
+import ./roster { Roster }
+import ./samples { ann, bo, combine, cy, endorsement, give, piece, six }
+import ./signatures { issue_key }
 
-const dealt = Holdings.new(3)
-const with_liar = Roster.new(six, liar_seat: 5)
+fn new_wiretap(liar_seat: ValidatorId? = 5) -> Wiretap {
+  Wiretap.new(Roster.new(six, liar_seat), player_count: 3)
+}
 
-// Validator 5 is the liar.
-fn freezes_after(endorsed: [(Action, List<ValidatorId>)], forged: [Action] = []) -> List<Freeze> {
-  sightings = Map.of(endorsed, ((action, members)) => {
-    (copy action, Sighting { is_requested: not forged.has(action), endorsers: Set.of(members) })
-  })
+fn request(action: Action) -> Message { signed_request(issue_key(:player(action.player)), action) }
 
-  Endorsements { sightings, holdings: dealt, roster: with_liar }.freezes()
+fn freezes_after(
+  endorsed: [(Action, List<ValidatorId>)],
+  forged: [Action] = [],
+  liar_seat: ValidatorId? = 5,
+) -> List<Freeze> {
+  var wiretap = new_wiretap(liar_seat)
+  for (action, members) in endorsed {
+    if not forged.has(action) { wiretap.observe(request(action), 0) }
+    for member in members { wiretap.observe(endorsement(member, action), 0) }
+  }
+
+  find_freezes(wiretap)
 }
 
 fn piece_to_bo() -> Action { give(ann, [piece(ann, 1)], bo) }
@@ -54,20 +66,11 @@ test "requests in different seasons don't conflict" {
 }
 
 test "a piece isn't frozen while a quorum could still endorse a new action on it" {
-  sightings = Map.of_pairs([
-    (piece_to_bo(), Sighting { endorsers: Set.of([0, 1, 2, 3, 4]) }),
-    (both(), Sighting { endorsers: Set.of([5]) }),
-  ])
-
-  expect Endorsements {
-    sightings,
-    holdings: dealt,
-    roster: Roster.new(six, liar_seat: none),
-  }.freezes() == []
+  expect freezes_after([(piece_to_bo(), [0, 1, 2, 3, 4]), (both(), [5])], liar_seat: none) == []
 }
 
 test "a version can be asked about after each endorsement, and the liar can thaw it" {
-  var sightings = Map<Action, Sighting>(), contenders = Contenders {}, answers = List<Bool>()
+  var wiretap = new_wiretap(), contenders = Contenders.new(season: 1), answers = List<Bool>()
   for (action, member) in [
     (piece_to_bo(), 0),
     (piece_to_bo(), 1),
@@ -75,11 +78,10 @@ test "a version can be asked about after each endorsement, and the liar can thaw
     (piece_to_cy(), 4),
     (piece_to_bo(), 5),
   ] {
-    sightings.get_or_insert(action, Sighting {}).endorsers.add(member)
-    endorsements = Endorsements { sightings, holdings: dealt, roster: with_liar }
-    endorsements.update(edit contenders, action)
-    answers.push(endorsements.is_frozen(1, piece(ann, 1), edit contenders))
-    expect not endorsements.is_frozen(2, piece(ann, 1), edit contenders)
+    wiretap.observe(endorsement(member, action), 0)
+    contenders.enter(wiretap.id_of(action) else panic("it was just seen"), wiretap)
+    answers.push(contenders.sift_for_frozen([piece(ann, 1)], wiretap) == [piece(ann, 1)])
+    expect find_freezes(wiretap).all(freeze => freeze.season == 1)
   }
 
   expect answers == [false, false, false, true, false]

@@ -25,10 +25,9 @@ pub fn Roster.honest_members(self) -> List<ValidatorId> {
   @committee.members.filter(member => member != @liar())
 }
 
-// The seats that were honest as the season ended, or are now if it's still open.
-pub fn Roster.honest_in(self, season: Size) -> List<ValidatorId> {
-  is_replaced = @replaced_in is some(since) and since <= season
-  @committee.members.filter(member => is_replaced or member != @liar_seat)
+// True if the seat was honest as the season ended, or is now if that's still open.
+pub fn Roster.is_honest_in(self, season: Size, member: ValidatorId) -> Bool {
+  member != @liar_seat or (@replaced_in is some(since) and since <= season)
 }
 
 pub fn Roster.replace_liar(edit self, season: Size) {

@@ -1,5 +1,9 @@
 import ./samples { everyone, six }
 
+fn Roster.honest_in(self, season: Size) -> List<ValidatorId> {
+  everyone.filter(member => @is_honest_in(season, member))
+}
+
 test "the liar's seat is honest from the season in which it's replaced, and not before" {
   var roster = Roster.new(six, liar_seat: 5)
   expect roster.liar() == 5 and roster.honest_members() == everyone[..5]

@@ -5,7 +5,7 @@ import ./campaign { ending_of }
 import ./checkpoints { Report, leader }
 import ./client { signed_request }
 import ./committee { Committee, ValidatorId, quorums_overlap }
-import ./freezes { Contenders, Endorsements, Freeze }
+import ./freezes { Contenders, Freeze, find_freezes }
 import ./ledger { Ledger, Refusal }
 import ./liar { ScriptedLiar }
 import ./messages { Envelope, Message }
@@ -43,7 +43,7 @@ pub type Stage {
   pub readonly wiretap: Wiretap,           // It gets line numbers for ticks.
   announcements: List<Message> = [],       // the certificates and checkpoints that have been sent
   attempts: Map<Action, Attempt> = Map(),  // this season's, in order
-  contenders: Contenders = Contenders {},
+  contenders: Contenders = Contenders.new(season: 1),
 }
   // The safety proofs need one validator in each seat with the same committee, and few enough
   // liars.
@@ -234,16 +234,9 @@ fn Stage.publish_if_final(edit self, line: Size, action: Action) {
 }
 
 fn Stage.frozen_inputs(edit self, action: Action) -> List<Version> {
-  endorsements = Endorsements {
-    sightings: @wiretap.sightings,
-    holdings: @wiretap.holdings,
-    roster: @wiretap.roster,
-  }
-
-  endorsements.update(edit @contenders, action)
-  Set.of(action.inputs)
-    .keys()
-    .filter(input => endorsements.is_frozen(action.season, input, edit @contenders))
+  id = @wiretap.id_of(action) else panic("the wiretap saw the request")
+  @contenders.enter(id, @wiretap)
+  @contenders.sift_for_frozen(Set.of(action.inputs).keys(), @wiretap)
 }
 
 // Ends the season with every connected validator's report, or returns none if there are too few.
@@ -287,7 +280,7 @@ pub fn Stage.close(edit self) -> Closing? {
   @wiretap.observe(:decision(decision), 0)  // It only keeps the times of endorsements.
   @announcements.push(:decision(decision))
   @attempts.clear()
-  @contenders = Contenders {}
+  @contenders = Contenders.new(season + 1)
   Closing { season, verdicts }
 }
 
@@ -312,13 +305,7 @@ pub fn Stage.ledger(self) -> read Ledger {
   @seats[@roster().honest_members()[0]].validator.replica.ledger
 }
 
-pub fn Stage.freezes(self) -> List<Freeze> {
-  Endorsements {
-    sightings: @wiretap.sightings,
-    holdings: @wiretap.holdings,
-    roster: @roster(),
-  }.freezes()
-}
+pub fn Stage.freezes(self) -> List<Freeze> { find_freezes(@wiretap) }
 
 pub fn Stage.evidence(self) -> Evidence {
   // The audit gets every endorsement that was sent, and each honest validator's own ending.

@@ -29,6 +29,12 @@ pub fn Sighting.binds(self, member: ValidatorId) -> Bool {
 // True if a quorum has endorsed the action, however late.
 pub fn Sighting.has_quorum(self) -> Bool { @final_at is not none or @has_late_quorum }
 
+// Stands for an action that the wiretap has seen, since an action may be too large to compare
+// often. Ids sort in the order that their actions were first seen.
+pub type SightingId { position: Size }
+
+pub SightingId is Ordered
+
 pub type Wiretap {
   pub readonly roster: Roster,
   last_ended_season: Size = 0,  // A season has ended once anyone has sent its decision.
@@ -38,6 +44,24 @@ pub type Wiretap {
 
 pub fn Wiretap.new(take roster: Roster, player_count: Size) -> Wiretap {
   Wiretap { roster, holdings: Holdings.new(player_count) }
+}
+
+pub fn Wiretap.id_of(self, action: Action) -> SightingId? {
+  SightingId { position: try @sightings.position(action) }
+}
+
+pub fn Wiretap.action(self, id: SightingId) -> read Action { @sightings.key_at(id.position) }
+
+pub fn Wiretap.sighting(self, id: SightingId) -> read Sighting { @sightings.value_at(id.position) }
+
+pub fn Wiretap.ids_by_season(self) -> Map<Size, List<SightingId>> {
+  var ids = Map<Size, List<SightingId>>()
+  for position in 0..@sightings.size {
+    id = SightingId { position }
+    ids.get_or_insert(@action(id).season, []).push(id)
+  }
+
+  ids
 }
 
 pub fn Wiretap.observe(edit self, message: Message, now: Tick) {
