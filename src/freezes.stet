@@ -44,16 +44,14 @@ fn freezes_in(season: Size, ids: [SightingId], wiretap: Wiretap) -> List<Freeze>
 
 pub fn Contenders.new(season: Size) -> Contenders { Contenders { season } }
 
-// Makes the action a contender, if it has been endorsed by now and isn't forged or illegal. Call it
-// again whenever the action gets more endorsements.
+// Makes the action a contender, if it has been endorsed by now and isn't hopeless. Call it again
+// whenever the action gets more endorsements.
 pub fn Contenders.enter(edit self, id: SightingId, wiretap: Wiretap) {
   action = wiretap.action(id)
   sighting = wiretap.sighting(id)
   if sighting.endorsers.any(member => sighting.binds(member)) {
     for input in action.inputs { @backed.get_or_insert(input, []).push_unique(id) }
-  } else if sighting.endorsers.size > 0
-      and sighting.is_requested
-      and is_legal(action, wiretap.holdings.player_count) {
+  } else if sighting.endorsers.size > 0 and not is_hopeless(id, wiretap) {
     for input in action.inputs { @long_shots.get_or_insert(input, []).push(id) }
   }
 }
@@ -87,12 +85,26 @@ fn Contenders.has_long_shot(self, version: Version) -> Bool {
 // thousands, and one that's lost stays so for the season, so it needn't be looked at again.
 fn Contenders.drop_lost_long_shots(edit self, version: Version, wiretap: Wiretap) {
   while @long_shots.get(version)?.last() is some(id) {
-    if @can_reach_quorum(id, wiretap) and not wiretap.holdings.rules_out(wiretap.action(id)) {
-      return
-    }
+    if @can_reach_quorum(id, wiretap) and not is_hopeless(id, wiretap, was_checked: true) { return }
 
     _ = @long_shots[version].pop()
   }
+}
+
+// True if no honest validator would endorse this long shot, however many are free. It's forged or
+// illegal, or the final actions have spent an input or made it another player's. An input that
+// doesn't exist yet may still be made.
+//
+// Legality can't change, and is slow to check for a large action, so it's skipped on a second look.
+fn is_hopeless(id: SightingId, wiretap: Wiretap, was_checked: Bool = false) -> Bool {
+  action = wiretap.action(id)
+  if not wiretap.sighting(id).is_requested { return true }
+  if not was_checked and not is_legal(action, wiretap.player_count) { return true }
+
+  action.inputs.any(input => {
+    wiretap.holdings.is_spent(input, action.season)
+      or (wiretap.holdings.owner(input, action.season) is some(owner) and owner != action.player)
+  })
 }
 
 fn Contenders.can_reach_quorum(self, id: SightingId, wiretap: Wiretap) -> Bool {

@@ -1,7 +1,7 @@
 import ./client { signed_request }
 import ./messages { Message }
 import ./roster { Roster }
-import ./samples { ann, bo, combine, cy, endorsement, give, piece, six }
+import ./samples { ann, bo, combine, craft, cy, endorsement, forge, forge_to_bo, give, piece, six }
 import ./signatures { issue_key }
 
 fn new_wiretap(liar_seat: ValidatorId? = 5) -> Wiretap {
@@ -85,4 +85,31 @@ test "a version can be asked about after each endorsement, and the liar can thaw
   }
 
   expect answers == [false, false, false, true, false]
+}
+
+// Whether the action would be hopeless if its player asked for it now.
+fn would_be_hopeless(take wiretap: Wiretap, action: Action) -> Bool {
+  wiretap.observe(request(action), 0)
+  is_hopeless(wiretap.id_of(action) else panic("it was just seen"), wiretap)
+}
+
+test "a final gift makes its giver's requests hopeless from its own season on" {
+  var wiretap = new_wiretap()
+  for member in 0..5 {
+    wiretap.observe(endorsement(member, forge_to_bo(season: 2)), 0)
+  }
+
+  season = each(1..=3)
+  expect would_be_hopeless(wiretap, craft(ann, 1, season)) == (season >= 2)
+  expect would_be_hopeless(wiretap, craft(ann, 2, season)) == (season >= 2)
+  expect not would_be_hopeless(wiretap, give(bo, [forge(ann, 2)], cy, season))
+}
+
+test "an input that doesn't exist yet neither makes a request hopeless nor excuses another input" {
+  expect not would_be_hopeless(new_wiretap(), give(ann, [piece(bo, 7), forge(ann)], cy))
+  expect would_be_hopeless(new_wiretap(), give(ann, [piece(bo, 7), forge(bo)], cy))
+}
+
+test "an illegal move is hopeless, even with the player's own pieces" {
+  expect would_be_hopeless(new_wiretap(), give(ann, [forge(ann)], each(ann, 3)))
 }

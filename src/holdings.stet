@@ -6,16 +6,12 @@ import ./ledger { dealt_forge, outputs }
 data Holding { owner: PlayerId, since: Size }
 
 // Each `since` is the first season in which that was so.
-pub type Holdings {
-  pub readonly player_count: Size,
-  made: Map<Version, Holding>,
-  spent_since: Map<Version, Size> = Map(),
-}
+pub type Holdings { made: Map<Version, Holding>, spent_since: Map<Version, Size> = Map() }
 
 pub fn Holdings.new(player_count: Size) -> Holdings {
   var made = Map<Version, Holding>()
   for owner in 0..player_count { made[dealt_forge(owner)] = Holding { owner, since: 1 } }
-  Holdings { player_count, made }
+  Holdings { made }
 }
 
 // Notes that the action is final from this season on, unless it already was.
@@ -27,13 +23,13 @@ pub fn Holdings.add(edit self, action: Action, since: Size) {
   for output in outputs(action) { @made[output] = Holding { owner, since } }
 }
 
-// True if any input is spent or another player's, as the action's season stands or as it ended. One
-// that doesn't exist yet may still be made.
-pub fn Holdings.rules_out(self, action: Action) -> Bool {
-  action.inputs.any(input => {
-    (@spent_since.get(input) is some(since) and since <= action.season)
-      or (@made.get(input) is some(held)
-        and held.since <= action.season
-        and held.owner != action.player)
-  })
+// This and the next say how the version stands in the season, or stood as that ended.
+pub fn Holdings.is_spent(self, version: Version, season: Size) -> Bool {
+  @spent_since.get(version) is some(since) and since <= season
+}
+
+// Returns none if the version hadn't been made by then.
+pub fn Holdings.owner(self, version: Version, season: Size) -> PlayerId? {
+  held = try @made.get(version)
+  if held.since <= season { held.owner } else { none }
 }

@@ -37,13 +37,14 @@ pub SightingId is Ordered
 
 pub type Wiretap {
   pub readonly roster: Roster,
+  pub readonly player_count: Size,
   last_ended_season: Size = 0,  // A season has ended once anyone has sent its decision.
   pub readonly sightings: Map<Action, Sighting> = Map(),
   pub readonly holdings: Holdings,
 }
 
 pub fn Wiretap.new(take roster: Roster, player_count: Size) -> Wiretap {
-  Wiretap { roster, holdings: Holdings.new(player_count) }
+  Wiretap { roster, player_count, holdings: Holdings.new(player_count) }
 }
 
 pub fn Wiretap.id_of(self, action: Action) -> SightingId? {
