@@ -23,13 +23,14 @@ pub fn Holdings.add(edit self, action: Action, since: Size) {
   for output in outputs(action) { @made[output] = Holding { owner, since } }
 }
 
-// This and the next say how the version stands in the season, or stood as that ended.
-pub fn Holdings.is_spent(self, version: Version, season: Size) -> Bool {
+// This and the next say how the version stands in the season, or stood as that ended. They're
+// inline because they're asked about every input of a long shot, on every line.
+pub inline fn Holdings.is_spent(self, version: Version, season: Size) -> Bool {
   @spent_since.get(version) is some(since) and since <= season
 }
 
 // Returns none if the version hadn't been made by then.
-pub fn Holdings.owner(self, version: Version, season: Size) -> PlayerId? {
+pub inline fn Holdings.owner(self, version: Version, season: Size) -> PlayerId? {
   held = try @made.get(version)
   if held.since <= season { held.owner } else { none }
 }
