@@ -2,19 +2,16 @@
 import cli
 import random
 import ./actions { PlayerCount, PlayerId }
-import ./audit { Ending, Evidence }
-import ./checkpoints { Vote }
 import ./client { Client }
 import ./committee { Committee, ValidatorCount, ValidatorId }
-import ./freezes { Freeze, find_freezes }
-import ./ledger { Ledger }
 import ./liar { Liar, Lie }
 import ./messages { Envelope, Outbox, Tick }
 import ./network { LossPercent, Network }
 import ./player { Player }
+import ./record { Record }
 import ./replica { Replica }
 import ./roster { Roster }
-import ./signatures { Certificate, Node, issue_key }
+import ./signatures { Node, issue_key }
 import ./validator { Validator }
 import ./wiretap { Wiretap }
 
@@ -59,7 +56,6 @@ pub type Campaign {
     validator.pledges.signer() == :validator(member)
       and identical(validator.pledges.committee, @committee)
   }
-  claim identical(@roster().committee, @committee)
   // They also need each validator's record to last: none is ever replaced or rolled back.
   claim every method {
     identical(@wiretap.roster, old @wiretap.roster)
@@ -68,6 +64,8 @@ pub type Campaign {
         validator.pledges.continues((old @validators)[member].pledges)
       }
   }
+  // The wiretap is set up for this campaign.
+  claim identical(@roster().committee, @committee) and @wiretap.player_count == @settings.players
 
 // Plays until every honest validator has closed the last season.
 pub fn play(settings: Settings) -> Campaign {
@@ -165,37 +163,15 @@ fn Campaign.post(edit self, take outbox: Outbox) {
   }
 }
 
-// The pieces and the decisions as the first honest validator has them. The audit compares the
-// others'.
-pub fn Campaign.ledger(self) -> read Ledger {
-  @validators[@roster().honest_members()[0]].replica.ledger
-}
-
-pub fn Campaign.decisions(self) -> [Certificate<Vote>] {
-  @validators[@roster().honest_members()[0]].replica.decisions[..@settings.seasons]
-}
-
-pub fn Campaign.freezes(self) -> List<Freeze> { find_freezes(@wiretap) }
-
-pub fn Campaign.evidence(self) -> Evidence {
-  // The audit gets all that was sent, and each honest validator's own ending.
-  claim identical(result.sightings, @wiretap.sightings) and result.player_count == @settings.players
-  claim result.endings.size == @roster().honest_members().size
+pub fn Campaign.record(self) -> Record {
+  // It has all that was sent, and each honest validator's own replica.
+  claim identical(result.wiretap, @wiretap) and result.seasons == @settings.seasons
+  claim result.replicas.size == @roster().honest_members().size
   claim every at, member in @roster().honest_members() {
-    identical(result.endings[at], ending_of(@validators[member].replica, @settings.seasons))
+    identical(result.replicas[at], @validators[member].replica)
   }
 
-  endings = @roster()
-    .honest_members()
-    .map(member => ending_of(@validators[member].replica, @settings.seasons))
-  Evidence { player_count: @settings.players, sightings: @wiretap.sightings, endings }
-}
-
-pub fn ending_of(replica: Replica, seasons: SeasonCount) -> Ending {
-  // While the slowest validator catches up, the others may close more seasons, which are empty.
-  decisions = replica.decisions[..seasons]
-  Ending {
-    checkpoints: decisions.map(decision => copy decision.statement.checkpoint),
-    owners: Map.of(replica.ledger.pieces.entry_list(), entry => (entry.key, entry.value.owner)),
-  }
+  var replicas = List<read Replica>()
+  for member in @roster().honest_members() { replicas.push(@validators[member].replica) }
+  Record { wiretap: @wiretap, replicas, seasons: @settings.seasons, time_unit: "tick" }
 }

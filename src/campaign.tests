@@ -10,7 +10,7 @@ test "honest players make every kind of move, and the audit passes" {
   campaign = play(Settings { seed: each(1..=5), cheaters: 0, no_liar: true, loss: each(0, 30) })
   ledger = campaign.validators[0].replica.ledger
   expect campaign.validators.all(validator => validator.replica.ledger.pieces == ledger.pieces)
-  expect violations(campaign.evidence()) == []
+  expect violations(campaign.record().evidence()) == []
 
   actions = ledger.applied.list()
   expect actions.any(action => action.move is :craft)
@@ -20,7 +20,7 @@ test "honest players make every kind of move, and the audit passes" {
 
 test "the audit passes when every player cheats" {
   campaign = play(Settings { seed: each(1..=3), seasons: 8, cheaters: 4, no_liar: true })
-  expect violations(campaign.evidence()) == []
+  expect violations(campaign.record().evidence()) == []
 
   // Some requests are refused by everyone, some split the validators, and some are final in secret.
   sightings = campaign.wiretap.sightings.values()
@@ -31,7 +31,7 @@ test "the audit passes when every player cheats" {
 
 // Nobody can freeze an honest player's pieces.
 fn Campaign.expect_only_cheaters_frozen(self) {
-  for freeze in @freezes() {
+  for freeze in @record().freezes() {
     expect freeze.requests.all(request => @settings.is_cheater(request.player))
   }
 }
@@ -50,7 +50,7 @@ test "every season closes and the audit passes, whatever the liar does" (
   loss: Loss,
 ) {
   campaign = play(Settings { seed, seasons: 2, players: 3, cheaters, validators, liar, loss })
-  expect violations(campaign.evidence()) == []
+  expect violations(campaign.record().evidence()) == []
 
   // An honest validator endorses one action for each version in a season, and only if asked.
   for member in campaign.roster().honest_members() {
@@ -67,15 +67,16 @@ test "every season closes and the audit passes, whatever the liar does" (
 
 test "a silent leader costs a round, and nothing else" {
   campaign = play(Settings { seasons: 6, liar: :silent, loss: 0 })
-  rounds = campaign.decisions().map(decision => decision.statement.round)
+  rounds = campaign.record().decisions().map(decision => decision.statement.round)
   expect rounds.sorted() == [1, 1, 1, 1, 1, 2]
-  expect violations(campaign.evidence()) == []
+  expect violations(campaign.record().evidence()) == []
 }
 
 test "a frozen piece is freed, and is used in a later season" {
   campaign = play(Settings { seasons: 8, liar: each(Lie.all) })
-  expect campaign.freezes().any(freeze => freeze.versions.any(version => {
-    campaign.ledger().applied.holder(version) is some(action) and action.season > freeze.season
+  expect campaign.record().freezes().any(freeze => freeze.versions.any(version => {
+    campaign.record().ledger().applied.holder(version) is some(action)
+      and action.season > freeze.season
   }))
 }
 
@@ -93,7 +94,7 @@ fn Campaign.free(self, season: Size, versions: [Version]) -> Set<ValidatorId> {
 
 // No action on it, old or new, could reach a quorum without more help from the liar.
 fn Campaign.was_frozen(self, season: Size, version: Version) -> Bool {
-  final = @ledger().applied.list().filter(action => {
+  final = @record().ledger().applied.list().filter(action => {
     action.season < season
       or (action.season == season and @wiretap.sightings[action].final_at is not none)
   })
@@ -112,8 +113,9 @@ test "a simulation lists just the versions that were frozen" (seed: Int, liar: L
   campaign = play(Settings { seed, players: 3, cheaters: 3, liar, loss })
   asked = campaign.wiretap.sightings.keys()
     .flat_map(action => action.inputs.map(input => (action.season, input)))
-  listed =
-    campaign.freezes().flat_map(freeze => freeze.versions.map(version => (freeze.season, version)))
+  listed = campaign.record()
+    .freezes()
+    .flat_map(freeze => freeze.versions.map(version => (freeze.season, version)))
   expect Set.of(listed)
     == Set.of(asked.filter(((season, version)) => campaign.was_frozen(season, version)))
 }
@@ -124,7 +126,7 @@ test "the audit notices any one honest validator that ended differently" {
   odd_one = each(0..6)
   campaign.validators[odd_one] = play(Settings { ..settings, seed: 2 }).validators[odd_one]
 
-  found = violations(campaign.evidence())
+  found = violations(campaign.record().evidence())
   if odd_one == campaign.roster().liar() {
     expect found == []
   } else {
@@ -134,9 +136,9 @@ test "the audit notices any one honest validator that ended differently" {
 
 test "the audit gets every season's checkpoint" {
   campaign = play(Settings { seasons: 3, players: 2 })
-  checkpoints = campaign.decisions().map(decision => copy decision.statement.checkpoint)
+  checkpoints = campaign.record().decisions().map(decision => copy decision.statement.checkpoint)
   expect checkpoints.size == 3
-  expect campaign.evidence().endings.map(ending => copy ending.checkpoints)
+  expect campaign.record().evidence().endings.map(ending => copy ending.checkpoints)
     == List.filled(5, checkpoints)
 }
 
@@ -197,7 +199,7 @@ fn Campaign.finish(edit self) -> List<Envelope> {
 // All that's printed after the opening lines, which count the messages.
 fn Campaign.printed_seasons(self) -> Text {
   var printed = ""
-  chronicle(self, violations(@evidence()), line => printed.add("{line}\n"))
+  chronicle(self, violations(@record().evidence()), line => printed.add("{line}\n"))
   printed.cut_text("\n\n").1 else panic("there are several sections")
 }
 
@@ -294,8 +296,8 @@ test "a liar that replays earlier seasons wins no vote, and harms nobody" {
   }
 
   expect replayer.led_count > 0
-  expect violations(campaign.evidence()) == []
-  for decision in campaign.decisions() {
+  expect violations(campaign.record().evidence()) == []
+  for decision in campaign.record().decisions() {
     vote = decision.statement
     expect leader(campaign.committee, vote.season, vote.round) != seat
     expect vote.checkpoint.kept.size > 0
@@ -374,6 +376,6 @@ test "with two liars of eleven and a split network, every season closes once it 
     saboteur.step(edit campaign, may_split: campaign.now < 800)
   }
 
-  expect violations(campaign.evidence()) == []
+  expect violations(campaign.record().evidence()) == []
   campaign.expect_only_cheaters_frozen()
 }

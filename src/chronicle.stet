@@ -4,36 +4,22 @@ import ./actions { Action, PieceId, Version }
 import ./audit { Violation }
 import ./campaign { Campaign }
 import ./freezes { Freeze }
-import ./ledger { Ledger, outputs }
+import ./ledger { outputs }
 import ./names
-import ./wiretap { Sighting }
-
-// What a finished run leaves, whether it was simulated or scripted.
-pub data Record {
-  ledger: read Ledger,
-  sightings: read Map<Action, Sighting>,
-  freezes: List<Freeze>,
-  time_unit: Str,  // what the sightings' times count
-}
+import ./record { Record }
 
 pub fn chronicle<E>(campaign: Campaign, violations: [Violation], print: fn(Str) fails E) {
-  record = Record {
-    ledger: campaign.ledger(),
-    sightings: campaign.wiretap.sightings,
-    freezes: campaign.freezes(),
-    time_unit: "tick",
-  }
-
   for line in setup(campaign) + [""] + seasons(campaign) { print(line) }
-  print_ending(record, violations, print)
+  print_ending(campaign.record(), violations, print)
 }
 
 // Prints the pieces, the freezes and the audit, each after a blank line.
 pub fn print_ending<E>(record: Record, violations: [Violation], print: fn(Str) fails E) {
+  freezes = record.freezes()
   print("")
-  print_histories(record, print)
+  print_histories(record, freezes, print)
   print("")
-  print_freezes(record, print)
+  print_freezes(record, freezes, print)
   print("")
   for line in verdict(violations) { print(line) }
 }
@@ -60,7 +46,7 @@ fn seasons(campaign: Campaign) -> List<Text> {
   }
 
   var lines: List<Text> = ["Checkpoints"]
-  for at, decision in campaign.decisions() {
+  for at, decision in campaign.record().decisions() {
     vote = decision.statement
     kept = "{vote.checkpoint.kept.size} of {request_counts[at].with_noun("request", "requests")}"
     lines.push("  season {vote.season}: agreed in round {vote.round}, keeps {kept}")
@@ -69,14 +55,14 @@ fn seasons(campaign: Campaign) -> List<Text> {
   lines
 }
 
-fn print_histories<E>(record: Record, print: fn(Str) fails E) {
-  ledger = record.ledger
+fn print_histories<E>(record: Record, freezes: [Freeze], print: fn(Str) fails E) {
+  ledger = record.ledger()
   var pieces = Set<PieceId>()
   for version, _ in ledger.pieces { pieces.add(version.piece) }
   for action in ledger.applied.list() { pieces.extend(action.inputs.map(input => input.piece)) }
 
   var frozen_in = Map<Version, List<Size>>()
-  for freeze in record.freezes {
+  for freeze in freezes {
     for version in freeze.versions { frozen_in.get_or_insert(version, []).push(freeze.season) }
   }
 
@@ -88,7 +74,7 @@ fn print_histories<E>(record: Record, print: fn(Str) fails E) {
 
 // Follows a piece from its first version to where it is now.
 fn history(record: Record, piece: PieceId, frozen_in: Map<Version, List<Size>>) -> List<Text> {
-  ledger = record.ledger
+  ledger = record.ledger()
   var version = Version { piece, number: 1 }
   var rows: List<Text> = [first_row(record, piece)]
   loop {
@@ -120,12 +106,12 @@ fn first_row(record: Record, piece: PieceId) -> Text {
   }
 
   forge = Version { piece: PieceId { ..piece, serial: 0 }, number: piece.serial }
-  crafting = record.ledger.applied.holder(forge) else panic("a piece comes from a forge")
+  crafting = record.ledger().applied.holder(forge) else panic("a piece comes from a forge")
   action_row(record, "v1", crafting)
 }
 
 fn action_row(record: Record, label: Str, action: Action) -> Text {
-  sighting = record.sightings[action]
+  sighting = record.wiretap.sightings[action]
   moment = if sighting.final_at is some(at) { "{record.time_unit} {at}" } else { "checkpoint" }
   note = if sighting.final_at is none or sighting.is_published {
     ""
@@ -140,16 +126,16 @@ fn row(label: Str, when: Str, what: Str) -> Text {
   "    {label.pad_end(4)} {when.pad_end(21)} {what}"
 }
 
-fn print_freezes<E>(record: Record, print: fn(Str) fails E) {
-  print(if record.freezes.is_empty() { "No freezes" } else { "Freezes" })
-  for freeze in record.freezes {
+fn print_freezes<E>(record: Record, freezes: [Freeze], print: fn(Str) fails E) {
+  print(if freezes.is_empty() { "No freezes" } else { "Freezes" })
+  for freeze in freezes {
     fates = freeze.versions.map(
       version => "{names.version(version)} ({fate(record, version, freeze.season)})"
     )
     print("  season {freeze.season}: {fates.join(", ")}")
     for request in freeze.requests {
-      endorsers = names.validators(record.sightings[request].endorsers.keys())
-      outcome = if record.ledger.applied.has(request) { "kept" } else { "dropped" }
+      endorsers = names.validators(record.wiretap.sightings[request].endorsers.keys())
+      outcome = if record.ledger().applied.has(request) { "kept" } else { "dropped" }
       print("    {outcome.pad_end(7)}  {names.action(request)}, endorsed by {endorsers}")
     }
   }
@@ -157,7 +143,7 @@ fn print_freezes<E>(record: Record, print: fn(Str) fails E) {
 
 // What the season's checkpoint did with a frozen version.
 fn fate(record: Record, version: Version, season: Size) -> Str {
-  is_consumed = record.ledger.applied.holder(version)?.season == season
+  is_consumed = record.ledger().applied.holder(version)?.season == season
   if is_consumed { "consumed" } else { "freed" }
 }
 

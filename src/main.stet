@@ -5,13 +5,14 @@ import ./audit { Evidence, Violation }
 import ./campaign { Campaign, Settings }
 import ./chronicle { chronicle }
 import ./playback { Playback }
+import ./record { Record }
 import ./script
 
 type Run = simulated(Campaign) | scripted(Playback)
 
 fn main() -> u8 {
   // The run that's printed is the one that's audited, and the audit sets the exit code.
-  claim before conclude(played, evidence) { identical(evidence, played.evidence()) }
+  claim before conclude(played, evidence) { identical(evidence, played.record().evidence()) }
   claim (campaign.play never called and playback.play never called)
     or (last conclude returned code and code == result)
 
@@ -27,7 +28,7 @@ fn main() -> u8 {
     :simulated(campaign.play(settings))
   }
 
-  conclude(played, played.evidence())
+  conclude(played, played.record().evidence())
 }
 
 fn read_settings() -> Settings {
@@ -45,13 +46,13 @@ fn read_settings() -> Settings {
   cli.read<Settings>("pieces")
 }
 
-fn Run.evidence(self) -> Evidence {
-  claim if self is :simulated(played) { identical(result, played.evidence()) }
-  claim if self is :scripted(played) { identical(result, played.stage.evidence()) }
+fn Run.record(self) -> Record {
+  claim if self is :simulated(played) { identical(result, played.record()) }
+  claim if self is :scripted(played) { identical(result, played.stage.record()) }
 
   match self {
-    :simulated(played) => played.evidence()
-    :scripted(played) => played.stage.evidence()
+    :simulated(played) => played.record()
+    :scripted(played) => played.stage.record()
   }
 }
 

@@ -147,7 +147,7 @@ test "with no cheaters, nothing freezes" with scenarios {
 // The command, but with evidence that a second final action spent Ann's first forge.
 fn main_with_double_spend() -> u8 {
   played = campaign.play(Settings { seasons: 1, players: 2 })
-  var evidence = played.evidence()
+  var evidence = played.record().evidence()
   evidence.sightings[forge_to_bo()] = Sighting { is_requested: true, final_at: 1 }
   conclude(:simulated(played), evidence)
 }

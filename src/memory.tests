@@ -15,7 +15,9 @@ fn bundle(count: Size, number: Size = 1) -> Text {
 // All that playing and auditing the script asks the heap for, which is more than it ever holds.
 fn bytes_to_play(text: Str) -> Int {
   script = parse(text)
-  sim.bytes_allocated(() => { expect violations(play(script).stage.evidence()) == [] })
+  sim.bytes_allocated(() => {
+    expect violations(play(script).stage.record().evidence()) == []
+  })
 }
 
 test "combining pieces takes less memory than crafting them did" {

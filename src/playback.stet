@@ -1,6 +1,6 @@
 // Plays a whole script, and words what happened at each step.
 import ./audit { Violation }
-import ./chronicle { Record, print_ending }
+import ./chronicle { print_ending }
 import ./committee { ValidatorId }
 import ./names
 import ./script { Script, Step }
@@ -42,15 +42,8 @@ pub fn play_step(edit stage: Stage, line: Size, step: Step) -> Event {
 }
 
 pub fn Playback.print<E>(self, violations: [Violation], print: fn(Str) fails E) {
-  record = Record {
-    ledger: @stage.ledger(),
-    sightings: @stage.wiretap.sightings,
-    freezes: @stage.freezes(),
-    time_unit: "line",
-  }
-
   for line in @lines { print(line) }
-  print_ending(record, violations, print)
+  print_ending(@stage.record(), violations, print)
 }
 
 fn event_lines(line: Size, event: Event) -> List<Text> {

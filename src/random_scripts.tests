@@ -17,7 +17,8 @@ test "any script prints what the model does, and passes the audit" (
   model = random_script(seed, size, has_liar, step_count: 60, replaces, is_tight)
   played = play(parse(model.script.join("\n")))
   expect played.lines == model.printed
-  listed = played.stage.freezes()
+  listed = played.stage.record()
+    .freezes()
     .flat_map(freeze => { freeze.versions.map(version => (freeze.season, version)) })
 
   expect Set.of(listed) == model.frozen

@@ -1,14 +1,14 @@
 // Plays a script's steps through real validators. Nothing is lost or late, and there's no clock.
 import ./actions { Action, Version, conflict }
-import ./audit { Evidence }
-import ./campaign { ending_of }
 import ./checkpoints { Report, leader }
 import ./client { signed_request }
 import ./committee { Committee, ValidatorId, quorums_overlap }
-import ./freezes { Contenders, Freeze, find_freezes }
-import ./ledger { Ledger, Refusal }
+import ./freezes { Contenders }
+import ./ledger { Refusal }
 import ./liar { ScriptedLiar }
 import ./messages { Envelope, Message }
+import ./record { Record }
+import ./replica { Replica }
 import ./roster { Roster }
 import ./script { Cast, Request }
 import ./seat { Seat }
@@ -52,9 +52,10 @@ pub type Stage {
     seat.validator.pledges.signer() == :validator(member)
       and identical(seat.validator.pledges.committee, @committee)
   }
+  // The wiretap is set up for this script.
+  claim identical(@roster().committee, @committee) and @wiretap.player_count == @player_count
   // The roster and the seats stay in step: just the seat that it calls the liar lies, and only the
   // seat where the liar began can have a liar's endorsements left in it.
-  claim identical(@roster().committee, @committee)
   claim every member, seat in @seats {
     (seat.liar is not none) == (member == @roster().liar())
       and (member == @roster().liar_seat or seat.liars_legacy.is_empty())
@@ -298,25 +299,16 @@ fn Stage.deliver(edit self, take in_flight: List<Envelope>) {
   }
 }
 
-// The rest are for when the script has ended, and everyone has joined.
-
-// The pieces as the first honest validator has them. The audit compares the others'.
-pub fn Stage.ledger(self) -> read Ledger {
-  @seats[@roster().honest_members()[0]].validator.replica.ledger
-}
-
-pub fn Stage.freezes(self) -> List<Freeze> { find_freezes(@wiretap) }
-
-pub fn Stage.evidence(self) -> Evidence {
-  // The audit gets every endorsement that was sent, and each honest validator's own ending.
-  claim identical(result.sightings, @wiretap.sightings) and result.player_count == @player_count
-  claim result.endings.size == @roster().honest_members().size
+// Call this when the script has ended, and everyone has joined.
+pub fn Stage.record(self) -> Record {
+  // It has every endorsement that was sent, and each honest validator's own replica.
+  claim identical(result.wiretap, @wiretap) and result.seasons == @season() - 1
+  claim result.replicas.size == @roster().honest_members().size
   claim every at, member in @roster().honest_members() {
-    identical(result.endings[at], ending_of(@seats[member].validator.replica, @season() - 1))
+    identical(result.replicas[at], @seats[member].validator.replica)
   }
 
-  endings = @roster()
-    .honest_members()
-    .map(member => ending_of(@seats[member].validator.replica, @season() - 1))
-  Evidence { player_count: @player_count, sightings: @wiretap.sightings, endings }
+  var replicas = List<read Replica>()
+  for member in @roster().honest_members() { replicas.push(@seats[member].validator.replica) }
+  Record { wiretap: @wiretap, replicas, seasons: @season() - 1, time_unit: "line" }
 }

@@ -1,3 +1,4 @@
+import ./freezes { Freeze }
 import ./samples { ann, bo, craft, cy, everyone, forge, forge_to_bo, forge_to_cy, give, piece }
 
 fn Stage.show(
@@ -192,7 +193,7 @@ test "the liar's replacement answers and reports by its own record" {
   expect stage.show(4, give(bo, [forge(cy)], ann), [0]).endorsers == []
   expect stage.close()?.verdicts.map(verdict => verdict.left_out_by.has(0))
     == [true, false, true, true]
-  expect stage.evidence().endings.size == 6
+  expect stage.record().evidence().endings.size == 6
 }
 
 test "replacing the liar thaws a piece, but an earlier season's freeze stays listed" {
@@ -208,7 +209,7 @@ test "replacing the liar thaws a piece, but an earlier season's freeze stays lis
     _ = stage.close()
   }
 
-  expect stage.freezes().map(freeze => freeze.season) == [1, 3]
+  expect stage.record().freezes().map(freeze => freeze.season) == [1, 3]
 }
 
 test "the liar's seat isn't counted twice, as an endorser and as free" {
@@ -228,7 +229,7 @@ test "a replaced liar's endorsement freezes nothing until its replacement gives 
   expect stage.show(4, forge_to_cy(), [5]).frozen == [forge(ann)]
 
   _ = stage.close()
-  expect stage.freezes()
+  expect stage.record().freezes()
     == [Freeze { season: 1, requests: [forge_to_cy(), forge_to_bo()], versions: [forge(ann)] }]
 }
 
@@ -255,5 +256,5 @@ test "a long shot is judged by what was final as its season ended, and not by th
   audience = if is_final { everyone[1..] } else { everyone[1..5] }
   _ = stage.show(5, give(ann, [piece(ann, 2)], bo), audience, is_hidden: true)
   expect stage.close()?.verdicts.last()?.is_kept == true
-  expect stage.freezes().any(freeze => freeze.versions.has(piece(ann, 1))) == is_final
+  expect stage.record().freezes().any(freeze => freeze.versions.has(piece(ann, 1))) == is_final
 }

@@ -5,7 +5,7 @@ import ./script { parse }
 
 pub fn transcript(played: Playback) -> Text {
   var printed = ""
-  played.print(violations(played.stage.evidence()), line => printed.add("{line}\n"))
+  played.print(violations(played.stage.record().evidence()), line => printed.add("{line}\n"))
   printed
 }
 
