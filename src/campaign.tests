@@ -1,10 +1,11 @@
 import ./actions { Action, Version }
 import ./audit { violations }
 import ./checkpoints { Proposal, leader }
-import ./chronicle { chronicle }
+import ./heading { heading }
 import ./messages { Message }
 import ./script_model { is_hopeless }
 import ./signatures { SigningKey }
+import ./transcripts { transcript }
 
 test "honest players make every kind of move, and the audit passes" {
   campaign = play(Settings { seed: each(1..=5), cheaters: 0, no_liar: true, loss: each(0, 30) })
@@ -198,8 +199,7 @@ fn Campaign.finish(edit self) -> List<Envelope> {
 
 // All that's printed after the opening lines, which count the messages.
 fn Campaign.printed_seasons(self) -> Text {
-  var printed = ""
-  chronicle(self, violations(@record().evidence()), line => printed.add("{line}\n"))
+  printed = transcript(heading(self), @record())
   printed.cut_text("\n\n").1 else panic("there are several sections")
 }
 

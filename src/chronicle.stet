@@ -1,20 +1,14 @@
-// The text that's printed for a finished campaign. It's passed to `print` a line at a time and
+// What both a simulation and a script end by printing. It's passed to `print` a line at a time and
 // never held whole, since each piece's history repeats every request that the piece was in.
 import ./actions { Action, PieceId, Version }
 import ./audit { Violation }
-import ./campaign { Campaign }
 import ./freezes { Freeze }
 import ./ledger { outputs }
 import ./names
 import ./record { Record }
 
-pub fn chronicle<E>(campaign: Campaign, violations: [Violation], print: fn(Str) fails E) {
-  for line in setup(campaign) + [""] + seasons(campaign) { print(line) }
-  print_ending(campaign.record(), violations, print)
-}
-
 // Prints the pieces, the freezes and the audit, each after a blank line.
-pub fn print_ending<E>(record: Record, violations: [Violation], print: fn(Str) fails E) {
+pub fn print_chronicle<E>(record: Record, violations: [Violation], print: fn(Str) fails E) {
   freezes = record.freezes()
   print("")
   print_histories(record, freezes, print)
@@ -22,37 +16,6 @@ pub fn print_ending<E>(record: Record, violations: [Violation], print: fn(Str) f
   print_freezes(record, freezes, print)
   print("")
   for line in verdict(violations) { print(line) }
-}
-
-fn setup(campaign: Campaign) -> List<Text> {
-  settings = campaign.settings
-  validators = "{settings.validators} validators with a quorum of {campaign.committee.quorum()}"
-  cheaters = settings.cheater_ids().map(player => names.player(player))
-  liar = campaign.roster().liar().map(seat => "{names.validator(seat)} {settings.liar.description}")
-  lost = campaign.network.lost_count.with_commas()
-  sent = campaign.network.sent_count.with_commas()
-  [
-    "Seed {settings.seed}: {settings.players} players, and {validators}",
-    "Cheaters: {if cheaters.is_empty() { "none" } else { cheaters.join(", ") }}",
-    "Liar: {liar else "none"}",
-    "Network: {lost} of {sent} messages lost in {campaign.now.with_commas()} ticks",
-  ]
-}
-
-fn seasons(campaign: Campaign) -> List<Text> {
-  var request_counts = List.filled(campaign.settings.seasons, 0)
-  for action, sighting in campaign.wiretap.sightings {
-    if sighting.is_requested { request_counts[action.season - 1] += 1 }
-  }
-
-  var lines: List<Text> = ["Checkpoints"]
-  for at, decision in campaign.record().decisions() {
-    vote = decision.statement
-    kept = "{vote.checkpoint.kept.size} of {request_counts[at].with_noun("request", "requests")}"
-    lines.push("  season {vote.season}: agreed in round {vote.round}, keeps {kept}")
-  }
-
-  lines
 }
 
 fn print_histories<E>(record: Record, freezes: [Freeze], print: fn(Str) fails E) {

@@ -3,7 +3,8 @@ import cli
 import io
 import ./audit { Evidence, Violation }
 import ./campaign { Campaign, Settings }
-import ./chronicle { chronicle }
+import ./chronicle { print_chronicle }
+import ./heading { heading }
 import ./playback { Playback }
 import ./record { Record }
 import ./script
@@ -58,9 +59,11 @@ fn Run.record(self) -> Record {
 
 fn Run.print<E>(self, violations: [Violation], print: fn(Str) fails E) {
   match self {
-    :simulated(played) => chronicle(played, violations, print)
-    :scripted(played) => played.print(violations, print)
+    :simulated(played) => for line in heading(played) { print(line) }
+    :scripted(played) => for line in played.lines { print(line) }
   }
+
+  print_chronicle(@record(), violations, print)
 }
 
 // Audits the run and prints it. Returns the exit code.

@@ -1,6 +1,4 @@
 // Plays a whole script, and words what happened at each step.
-import ./audit { Violation }
-import ./chronicle { print_ending }
 import ./committee { ValidatorId }
 import ./names
 import ./script { Script, Step }
@@ -39,11 +37,6 @@ pub fn play_step(edit stage: Stage, line: Size, step: Step) -> Event {
     }
     :close => :closed(stage.close())
   }
-}
-
-pub fn Playback.print<E>(self, violations: [Violation], print: fn(Str) fails E) {
-  for line in @lines { print(line) }
-  print_ending(@stage.record(), violations, print)
 }
 
 fn event_lines(line: Size, event: Event) -> List<Text> {

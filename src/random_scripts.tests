@@ -22,7 +22,7 @@ test "any script prints what the model does, and passes the audit" (
     .flat_map(freeze => { freeze.versions.map(version => (freeze.season, version)) })
 
   expect Set.of(listed) == model.frozen
-  expect transcript(played).ends_with("\nAudit passed\n")
+  expect transcript(played.lines, played.stage.record()).ends_with("\nAudit passed\n")
 }
 
 test "the random scripts reach every kind of row" {

@@ -1,14 +1,18 @@
-// Helpers for tests that read all that a script prints.
+// Helpers for tests that read all that a run prints.
 import ./audit { violations }
-import ./playback { Playback, play }
+import ./chronicle { print_chronicle }
+import ./playback { play }
+import ./record { Record }
 import ./script { parse }
 
-pub fn transcript(played: Playback) -> Text {
-  var printed = ""
-  played.print(violations(played.stage.record().evidence()), line => printed.add("{line}\n"))
+// The opening is the lines that come before the chronicle.
+pub fn transcript(opening: [Text], record: Record) -> Text {
+  var printed = "{opening.join("\n")}\n"
+  print_chronicle(record, violations(record.evidence()), line => printed.add("{line}\n"))
   printed
 }
 
 pub fn expect_transcript(script: Str, expected: Str) {
-  expect transcript(play(parse(script))) == "{expected}\n"
+  played = play(parse(script))
+  expect transcript(played.lines, played.stage.record()) == "{expected}\n"
 }
