@@ -2,9 +2,13 @@
 // through here.
 import ./actions { Action }
 import ./liar { ScriptedLiar }
-import ./messages { Envelope, Message, Outbox }
+import ./messages { Envelope, Message, Outbox, Tick }
 import ./signatures { Node }
 import ./validator { Validator, is_on_record }
+
+// A script has no clock. A validator only uses a message's time to set the timer that `tick` reads,
+// and a script never ticks, so any time will do.
+const no_time: Tick = 0
 
 pub type Seat {
   pub readonly validator: Validator,
@@ -70,7 +74,7 @@ pub fn Seat.hear(edit self, from: Node, message: Message) -> List<Envelope> {
   if @is_cut() { return [] }
 
   var outbox = Outbox.new(@validator.pledges.signer())
-  @validator.receive(from, message, 0, edit outbox)
+  @validator.receive(from, message, no_time, edit outbox)
   if edit @liar is some(liar) { liar.overhear(from, message, edit outbox) }
   @send(outbox)
 }

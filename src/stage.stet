@@ -1,6 +1,6 @@
 // Plays a script's steps through real validators. Nothing is lost or late, and there's no clock.
 import ./actions { Action, Version, conflict }
-import ./checkpoints { Report, leader }
+import ./checkpoints { Checkpoint, Report, Vote, leader }
 import ./client { signed_request }
 import ./committee { Committee, ValidatorId, quorums_overlap }
 import ./freezes { Contenders }
@@ -12,7 +12,7 @@ import ./replica { Replica }
 import ./roster { Roster }
 import ./script { Cast, Request }
 import ./seat { Seat }
-import ./signatures { Node, Roll, issue_key }
+import ./signatures { Certificate, Node, Roll, issue_key }
 import ./validator { Validator }
 import ./wiretap { Wiretap }
 
@@ -248,41 +248,80 @@ pub fn Stage.close(edit self) -> Closing? {
 
   if @seats.count(seat => not seat.is_cut()) < @committee.quorum() { return none }
 
-  // A round whose leader is cut could only time out, so they all skip it.
   season = @season()
+  round = @first_connected_round(season)
+  sent = @gather_reports(round)
+  reports = roll_of_reports(sent)
+  decision = @agree(season, round, sent)
+  verdicts = @verdicts(reports, decision.statement.checkpoint)
+  @open_next_season(decision)
+  Closing { season, verdicts }
+}
+
+// A round whose leader is cut could only time out, so they all skip it.
+fn Stage.first_connected_round(self, season: Size) -> Size {
   var round = 1
   while @seats[leader(@committee, season, round)].is_cut() { round += 1 }
-  proposer = leader(@committee, season, round)
+  round
+}
 
-  var sent = List<Envelope>(), reports = Roll.new<Report>()
+// Has every connected validator enter the round, and returns the reports that they send.
+fn Stage.gather_reports(edit self, round: Size) -> List<Envelope> {
+  claim leaves_cut_alone(old @seats, @seats) and continues_all(old @seats, @seats)
+
+  var sent = List<Envelope>()
   for member in @committee.members {
     invariant leaves_cut_alone(old @seats, @seats) and continues_all(old @seats, @seats)
 
     sent.append(@seats[member].report(round))
   }
 
+  sent
+}
+
+fn roll_of_reports(sent: [Envelope]) -> Roll<Report> {
+  var reports = Roll.new<Report>()
   for envelope in sent {
     if envelope.message is :report(report) { reports.put(report) }
   }
 
-  @deliver(sent)
+  reports
+}
+
+// Delivers the reports, and then the leader's proposal and the votes on it.
+fn Stage.agree(
+  edit self,
+  season: Size,
+  round: Size,
+  take reports: List<Envelope>,
+) -> Certificate<Vote> {
+  claim leaves_cut_alone(old @seats, @seats) and continues_all(old @seats, @seats)
+
+  proposer = leader(@committee, season, round)
+  @deliver(reports)
   @deliver(@seats[proposer].propose())
-  decision = @seats[proposer].validator.replica.decisions.get(season - 1)
+  @seats[proposer].validator.replica.decisions.get(season - 1)
     else panic("a connected quorum decides in one round")
-  kept = Set.of(decision.statement.checkpoint.kept)
-  verdicts = @attempts.map((action, attempt) => Verdict {
+}
+
+fn Stage.verdicts(self, reports: Roll<Report>, checkpoint: Checkpoint) -> List<Verdict> {
+  kept = Set.of(checkpoint.kept)
+  @attempts.map((action, attempt) => Verdict {
     line: attempt.line,
     is_kept: kept.has(action),
     left_out_by: @committee.members.filter(member => {
       reports.get(member) is some(report) and not report.endorsed.has(action)
     }),
   })
+}
 
+// The connected validators have opened it already. This announces the decision for the others, and
+// forgets the last season's requests.
+fn Stage.open_next_season(edit self, decision: Certificate<Vote>) {
   @wiretap.observe(:decision(decision), 0)  // It only keeps the times of endorsements.
   @announcements.push(:decision(decision))
   @attempts.clear()
-  @contenders = Contenders.new(season + 1)
-  Closing { season, verdicts }
+  @contenders = Contenders.new(decision.statement.season + 1)
 }
 
 // Delivers messages between validators, and all that they lead to.
