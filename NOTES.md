@@ -21,7 +21,7 @@ audit checks the first five.
 
 ## Other rules that a user would notice
 - A version is frozen when no request on it, old or new, could reach a quorum without more help from
-  the liar. One that merely ran out of time isn't a freeze.
+  the liar. A request that merely ran out of time isn't a freeze.
   - Every honest validator that has endorsed no rival counts as able to help, even if it's cut. So
     does the liar's replacement, whatever the liar endorsed, so replacing the liar can thaw a piece.
   - Even a request that only the liar endorsed keeps a version unfrozen, unless it's forged or
@@ -31,11 +31,6 @@ audit checks the first five.
   - A season's freezes are listed as they stood when it ended, by who was honest then. Each lists
     only requests that an honest validator endorsed.
   - A script's `frozen` row names a version once, even if an illegal request names it twice.
-- Each player is dealt a forge. Crafting uses a version of the forge, and makes a piece of strength
-  1 that's named after that forge.
-- Combining takes two or more different pieces, none of them a forge. The first gets their total
-  strength, and the others end.
-- A gift takes one or more pieces, and goes to another player, who can't refuse it.
 - A request is only good for the season that it names. One that the checkpoint drops, even an honest
   one that came too late, has to be made anew.
 
@@ -46,8 +41,8 @@ audit checks the first five.
   was first announced. The audit still counts it.
 - A season's count of requests has every different one that a player signed in their own name, even
   a replay or a theft.
-- The last players are the cheaters. They send conflicting requests, hide final actions, replay spent
-  versions, and try to move other players' pieces. They aren't punished.
+- The last players are the cheaters. They send conflicting requests, hide final actions, replay
+  spent versions, and try to move other players' pieces. They aren't punished.
 - No player gives a forge of their own away.
 - The seed picks which validator lies. There's only one, however large the committee is.
 - If an option is given twice, the last one counts.

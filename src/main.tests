@@ -36,6 +36,20 @@ test "a campaign with eleven validators, a denier and a poor network prints its 
   })
 }
 
+const readme: [u8] = embed "../README.md"
+const two_promises: [u8] = embed "../examples/two_promises.txt"
+
+fn readme_shows(lines: [Str]) -> Bool {
+  readme.contains(lines.map(line => "    {line}\n").join(""))
+}
+
+test "the README shows the example script and what it prints" with scenarios {
+  with_tool(() => {
+    steps = play_script(two_promises).stdout.cut_text("\n\n").0
+    expect readme_shows(two_promises.utf8_lossy().lines()) and readme_shows(steps.lines())
+  })
+}
+
 // The liar, V4, gives the fifth endorsement at tick 268, when season 2 is well under way.
 test "a freeze is printed even if a quorum forms after its checkpoint" with scenarios {
   with_tool(() => {
