@@ -270,11 +270,7 @@ fn Stage.gather_reports(edit self, round: Size) -> List<Envelope> {
   claim leaves_cut_alone(old @seats, @seats) and continues_all(old @seats, @seats)
 
   var sent = List<Envelope>()
-  for member in @committee.members {
-    invariant leaves_cut_alone(old @seats, @seats) and continues_all(old @seats, @seats)
-
-    sent.append(@seats[member].report(round))
-  }
+  for member in @committee.members { sent.append(@seats[member].report(round)) }
 
   sent
 }
