@@ -60,7 +60,7 @@ pub type Stage {
     (seat.liar is not none) == (member == @roster().liar())
       and (member == @roster().liar_seat or seat.liars_legacy.is_empty())
   }
-  // They also need each honest validator's record to last. Only the liar's is ever given up.
+  // The proofs also need each honest validator's record to last. Only the liar's is ever given up.
   claim every method {
     @seats.size == (old @seats).size and every member, seat in old @seats {
       @seats[member].continues(seat) or (seat.liar is not none and @seats[member].liar is none)
